@@ -1,0 +1,29 @@
+// Carries out a request, and words its reply.
+import ./protocol { Request, Verb }
+import ./route { Route }
+import ./state { State }
+
+// Returns the reply, without its last newline.
+pub fn run(edit state: State, request: Request) -> Text {
+  match request {
+    :work(side, work) => {
+      state.link.work_on(side, work) catch part { return "err no-such-{part.name}" }
+      "ok"
+    }
+    :spans(side) => listing(span_lines(state.link.route(side)))
+    :help => listing(Verb.all.map(verb => "{verb.usage}"))
+  }
+}
+
+fn listing(lines: [Text]) -> Text {
+  var reply = "ok {lines.size}"
+  for line in lines { reply.add("\n{line}") }
+  reply
+}
+
+fn span_lines(route: Route) -> List<Text> {
+  List.filled_by(route.spans.size, index => {
+    span = route.spans[index]
+    "span={index + 1} km={span.km} fiber={if span.is_cut { "cut" } else { "whole" }}"
+  })
+}

@@ -1,0 +1,53 @@
+// These tests run the real main on a simulated network and clock.
+import server/scenarios { checkpoint, send_sigterm, write_bytes }
+
+fn with_server(flags: [Str], scenario: fn()) {
+  scenarios.run(main, settings: ["--listen", "127.0.0.1:8090"] + flags, scenario)
+}
+
+// Sends a line on the named connection, which stays open, and returns the lines of the reply.
+fn ask_as(client: Str, line: Str) -> List<Text> {
+  write_bytes(client, "{line}\n", 1s).bytes().utf8_lossy().lines().map(part => "{part}")
+}
+
+fn ask(line: Str) -> List<Text> { ask_as("operator", line) }
+
+test "every client sees a cut until it's spliced" with scenarios {
+  with_server(["--main", "60,70", "--spare", "90"], () => {
+    expect ask("cut main 2") == ["ok"]
+    expect ask_as("other", "spans main")
+      == ["ok 2", "span=1 km=60 fiber=whole", "span=2 km=70 fiber=cut"]
+    expect ask("spans spare") == ["ok 1", "span=1 km=90 fiber=whole"]
+
+    expect ask_as("other", "splice main 2") == ["ok"]
+    expect ask("spans main")[2] == "span=2 km=70 fiber=whole"
+  })
+}
+
+test "a mistake in a command leaves the connection open" with scenarios {
+  with_server([], () => {
+    expect ask("cut main\n\r\ncut main 5\ncut spare 5")
+      == ["err usage cut main|spare SPAN", "err no-such-span", "ok"]
+    expect ask("help").has("spans main|spare")
+  })
+}
+
+test "a line that isn't a command closes the connection" with scenarios {
+  with_server([], () => {
+    unknown = write_bytes("a", "dig main 1\nhelp\n", 1s)
+    expect unknown.bytes() == "err unknown-command\n" and unknown.is_closed()
+
+    long = write_bytes("b", "cut {" ".repeat(256)}main 1\n", 1s)
+    expect long.bytes() == "err line-too-long\n" and long.is_closed()
+  })
+}
+
+test "a shutdown doesn't wait for an idle client" with scenarios {
+  with_server([], () => {
+    expect ask("cut main 1") == ["ok"]
+    since = checkpoint()
+    send_sigterm()
+    expect since.exit_codes() == [0]
+    expect checkpoint().at - since.at < 1000
+  })
+}

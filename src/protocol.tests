@@ -1,0 +1,10 @@
+expect parse("cut main 2") == :work(:main, :cut(2))
+expect parse("  SPLICE Spare\t1 ") == :work(:spare, :splice(1))
+
+expect parse(
+  each("cut", "cut main", "cut north 1", "cut main -1", "cut main 1 2")
+) fails :bad_arguments(:cut)
+
+expect parse("cut main 99999999999999999999") fails :bad_arguments(:cut)
+expect parse(each("", "dig main 1")) fails :not_a_command
+expect parse([0xff]) fails :not_a_command

@@ -1,0 +1,10 @@
+// The state that all connections share. A change runs on a draft, so if it fails or panics, the
+// state stays as it was and the other connections carry on.
+import shared_state { SharedState }
+import ./link { Link }
+
+pub shared port Shared = SharedState<State>
+
+pub data State { link: Link }
+
+pub fn new(take link: Link) -> SharedState<State> { shared_state.new(State { link }) }

@@ -1,0 +1,48 @@
+// Handles one connection: it reads each line, parses it, and sends the reply.
+import net
+import shared_state
+import tasks
+import server/listener
+import ./commands
+import ./protocol
+import ./state { Shared }
+
+const max_line_size = 256
+
+pub const options: listener.Options = listener.Options {
+  idle_timeout: 1h,  // People type these commands, and sit out the waiting period between them.
+  read_timeout: 60s,
+  shutdown_timeout: 4s,
+  files_per_connection: 0,
+  limits: tasks.Limits { cpu: :per_slice(10s), memory: 2 << 20 },
+}
+
+pub fn handle_connection(edit connection: listener.Connection) {
+  loop {
+    connection.mark_idle()  // A shutdown doesn't wait for a connection that is between requests.
+    line = connection.read_line(max_line_size)
+    if line.trim().is_empty() { continue }
+
+    request = protocol.parse(line) catch e {
+      match e {
+        // This closes the connection, since the client may be speaking some other protocol.
+        :not_a_command => return connection.send("err unknown-command\n")
+        :bad_arguments(verb) => connection.send("err usage {verb.usage}\n")
+      }
+
+      continue
+    }
+
+    reply = shared_state.change(Shared, (state, _) => commands.run(edit state, request))
+    connection.send("{reply}\n")
+  }
+}
+
+// The listener calls this whenever a connection ends, unless handle_connection returned normally.
+pub fn send_goodbye(socket: net.Conn, reason: listener.EndReason) {
+  match reason {
+    :full => _ = Net.write(socket, "err server-full\n")
+    :too_long => _ = Net.write(socket, "err line-too-long\n")
+    :draining | :idle | :stopped(_) | :closed | :aborted => {}
+  }
+}
