@@ -24,6 +24,7 @@ fn listing(lines: [Text]) -> Text {
 fn span_lines(route: Route) -> List<Text> {
   List.filled_by(route.spans.size, index => {
     span = route.spans[index]
-    "span={index + 1} km={span.km} fiber={if span.is_cut { "cut" } else { "whole" }}"
+    fiber = if span.is_cut { "cut" } else { "whole" }
+    "span={index + 1} km={span.km} loss={span.design_loss()} bend={span.bend} fiber={fiber}"
   })
 }

@@ -15,12 +15,23 @@ fn ask(line: Str) -> List<Text> { ask_as("operator", line) }
 test "every client sees a cut until it's spliced" with scenarios {
   with_server(["--main", "60,70", "--spare", "90"], () => {
     expect ask("cut main 2") == ["ok"]
-    expect ask_as("other", "spans main")
-      == ["ok 2", "span=1 km=60 fiber=whole", "span=2 km=70 fiber=cut"]
-    expect ask("spans spare") == ["ok 1", "span=1 km=90 fiber=whole"]
+    expect ask_as("other", "spans main") == [
+      "ok 2",
+      "span=1 km=60 loss=13.00 bend=0.00 fiber=whole",
+      "span=2 km=70 loss=15.00 bend=0.00 fiber=cut",
+    ]
+    expect ask("spans spare") == ["ok 1", "span=1 km=90 loss=19.00 bend=0.00 fiber=whole"]
 
     expect ask_as("other", "splice main 2") == ["ok"]
-    expect ask("spans main")[2] == "span=2 km=70 fiber=whole"
+    expect ask("spans main")[2] == "span=2 km=70 loss=15.00 bend=0.00 fiber=whole"
+  })
+}
+
+test "callers bend spans and adjust gains" with scenarios {
+  with_server([], () => {
+    expect ask("bend main 1 2.5") == ["ok"]
+    expect ask("spans main")[1] == "span=1 km=80 loss=17.00 bend=2.50 fiber=whole"
+    expect ask("gain main 5 20\ngain main 6 20") == ["ok", "err no-such-amp"]
   })
 }
 

@@ -1,11 +1,14 @@
 // Parses a line into a request, and checks the range of each value in it.
-import ./route { Side, Work }
+import ./route { BendLoss, Gain, Side, Work }
+import ./units { Db }
 
 pub type Request = work(Side, Work) | spans(Side) | help
 
 pub table Verb | usage: Str {
   cut          | "cut main|spare SPAN"
   splice       | "splice main|spare SPAN"
+  bend         | "bend main|spare SPAN LOSS(0..40)"
+  gain         | "gain main|spare AMP GAIN(0..35)"
   spans        | "spans main|spare"
   help         | "help"
 }
@@ -24,6 +27,10 @@ fn parse_arguments(verb: Verb, arguments: [Str]) -> Request? {
   match (verb, arguments) {
     (:cut, [side, span]) => :work(try Side.from_name(side), :cut(try number(span)))
     (:splice, [side, span]) => :work(try Side.from_name(side), :splice(try number(span)))
+    (:bend, [side, span, loss]) =>
+      :work(try Side.from_name(side), :bend(try number(span), try BendLoss.of(try Db.read(loss))))
+    (:gain, [side, amp, gain]) =>
+      :work(try Side.from_name(side), :gain(try number(amp), try Gain.of(try Db.read(gain))))
     (:spans, [side]) => :spans(try Side.from_name(side))
     (:help, []) => :help
     else => none

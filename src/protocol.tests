@@ -8,3 +8,12 @@ expect parse(
 expect parse("cut main 99999999999999999999") fails :bad_arguments(:cut)
 expect parse(each("", "dig main 1")) fails :not_a_command
 expect parse([0xff]) fails :not_a_command
+
+expect parse("bend main 2 40") == :work(:main, :bend(2, 40))
+
+expect parse("bend main 2 {each("-0.01", "40.01", "1.005", "nan", "1e400")}") fails :bad_arguments(
+  :bend
+)
+
+expect parse("gain spare 1 17.25") == :work(:spare, :gain(1, 17.25))
+expect parse("gain spare 1 {each("-1", "35.01")}") fails :bad_arguments(:gain)

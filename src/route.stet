@@ -1,41 +1,74 @@
-// One route's fiber: a chain of spans, which callers can cut and splice.
+// One route's equipment and its settings. optics.stet works out what they do to the light.
+//
+//     transmitters > amp 1 > span 1 > amp 2 > … > span N > amp N+1 > receivers
+import ./units { Db }
 
 pub const max_spans = 32
 pub const max_span_km = 150
 
+pub const multiplexer_loss: Db = 10  // from the transmitters to the first amplifier
+const fiber_loss_per_km: Db = 0.2
+const connector_loss: Db = 1  // in each span
+
 pub type Km = Int where 1 <= it <= max_span_km
+pub type Gain = Db where 0 <= it <= 35
+pub type BendLoss = Db where 0 <= it <= 40
 
 // Which of the link's two routes.
 pub type Side = main | spare
 
-pub data Span { km: Km, is_cut: Bool = false }
+pub data Span { km: Km, bend: BendLoss = 0, is_cut: Bool = false }
 
-// Callers number the spans from 1, starting at the transmitters.
-pub type Route { pub readonly spans: List<Span> }
+// Callers number spans and amplifiers from 1, starting at the transmitters. Each amplifier feeds
+// the span that has its number, and the last one feeds the receivers.
+pub type Route { pub readonly spans: List<Span>, pub readonly gains: List<Gain> }
+  where 1 <= spans.size <= max_spans and gains.size == spans.size + 1
 
-// A change to one span.
-pub type Work = cut(span: Int) | splice(span: Int)
+// A change to one span or amplifier.
+pub type Work =
+  | cut(span: Int)
+  | splice(span: Int)
+  | bend(span: Int, loss: BendLoss)
+  | gain(amp: Int, gain: Gain)
 
-pub type NotOnRoute = span
+pub type NotOnRoute = span | amp
 
-pub fn Route.new(lengths: [Km]) -> Route { Route { spans: lengths.map(km => Span { km }) } }
+// What the span loses in the middle of the band, when it's straight and whole.
+pub fn Span.design_loss(self) -> Db { fiber_loss_per_km * @km + connector_loss }
+
+// Each amplifier starts with the gain that makes up for the loss before it.
+pub fn Route.new(lengths: [Km]) -> Route {
+  require 1 <= lengths.size <= max_spans
+
+  spans = lengths.map(km => Span { km })
+  var gains: List<Gain> = [multiplexer_loss]
+  for span in spans { gains.push(span.design_loss()) }
+  Route { spans, gains }
+}
 
 // Reads span lengths such as "80,75,90".
 pub fn Route.parse(text: Str) -> Route? {
   var lengths = List<Km>()
   for part in text.split(',') { lengths.push(try Km.of(try part.parse_digits(10))) }
-  if lengths.size > max_spans { return none }
+  if not (1 <= lengths.size <= max_spans) { return none }
   Route.new(lengths)
 }
 
 pub fn Route.apply(edit self, work: Work) fails NotOnRoute {
   match work {
-    :cut(number) => @spans[@span_index(number)].is_cut = true
-    :splice(number) => @spans[@span_index(number)].is_cut = false
+    :cut(span) => @spans[@span_index(span)].is_cut = true
+    :splice(span) => @spans[@span_index(span)].is_cut = false
+    :bend(span, loss) => @spans[@span_index(span)].bend = loss
+    :gain(amp, gain) => @gains[@amp_index(amp)] = gain
   }
 }
 
 fn Route.span_index(self, number: Int) -> Size fails NotOnRoute {
   if not (1 <= number <= @spans.size) { fail NotOnRoute.span }
+  number - 1
+}
+
+fn Route.amp_index(self, number: Int) -> Size fails NotOnRoute {
+  if not (1 <= number <= @gains.size) { fail NotOnRoute.amp }
   number - 1
 }
