@@ -1,4 +1,5 @@
 // Carries out a request, and words its reply.
+import ./admission { Refusal, Shortfall }
 import ./protocol { Request, Verb }
 import ./route { Route }
 import ./state { State }
@@ -6,12 +7,29 @@ import ./state { State }
 // Returns the reply, without its last newline.
 pub fn run(edit state: State, request: Request) -> Text {
   match request {
+    :add(channel) => {
+      state.link.add(channel) catch refusal { return "err {describe_refusal(refusal)}" }
+      "ok"
+    }
+    :drop(name) => {
+      state.link.drop(name) catch _ { return "err no-such-channel" }
+      "ok"
+    }
     :work(side, work) => {
       state.link.work_on(side, work) catch part { return "err no-such-{part.name}" }
       "ok"
     }
     :spans(side) => listing(span_lines(state.link.route(side)))
     :help => listing(Verb.all.map(verb => "{verb.usage}"))
+  }
+}
+
+fn describe_refusal(refusal: Refusal) -> Text {
+  match refusal {
+    :name_taken => "name-taken"
+    :color_taken(holder) => "color-taken channel={holder}"
+    :too_little_margin(Shortfall { channel, side, margin, required }) =>
+      "too-little-margin channel={channel} route={side} margin={margin} required={required}"
   }
 }
 

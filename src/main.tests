@@ -1,4 +1,5 @@
 // These tests run the real main on a simulated network and clock.
+import tasks
 import server/scenarios { checkpoint, send_sigterm, write_bytes }
 
 fn with_server(flags: [Str], scenario: fn()) {
@@ -32,6 +33,31 @@ test "callers bend spans and adjust gains" with scenarios {
     expect ask("bend main 1 2.5") == ["ok"]
     expect ask("spans main")[1] == "span=1 km=80 loss=17.00 bend=2.50 fiber=whole"
     expect ask("gain main 5 20\ngain main 6 20") == ["ok", "err no-such-amp"]
+  })
+}
+
+test "a name and a color belong to one channel, until it's dropped" with scenarios {
+  with_server([], () => {
+    expect ask("add cards 1 100g") == ["ok"]
+    expect ask("add cards 2 100g") == ["err name-taken"]
+    expect ask("add backup 1 100g") == ["err color-taken channel=cards"]
+    expect ask("drop cards\ndrop cards") == ["ok", "err no-such-channel"]
+    expect ask("add backup 1 100g") == ["ok"]
+  })
+}
+
+// The amplifiers have power for cards and two strong channels, but not three.
+test "of two channels that are added at once, only the one that fits is accepted" with scenarios {
+  with_server([], () => {
+    expect ask("add cards 24 400g 3.5\nadd strong 25 100g 0 13") == ["ok", "ok"]
+    replies = simulate(only: [], () => {
+      tasks.map_index(2, i => ask_as("client-{i}", "add strong-{i} {26 + i} 100g 0 13")[0])
+    })
+
+    expect replies.count(reply => reply == "ok") == 1
+    expect replies.any(
+      reply => reply.starts_with("err too-little-margin channel=cards route=spare")
+    )
   })
 }
 

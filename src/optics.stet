@@ -12,8 +12,8 @@ const receiver_noise: Db = -45
 const quantum_noise_per_terahertz = 6.62607015e-34 * 1e12 * 12.5e9 * 1e3
 
 // Each span distorts a channel, by this times the cube of its power. So more gain isn't always
-// better.
-const distortion = 5e-5
+// better. The best power for an 80 km span is near 3 dBm, a little above a channel's default.
+const distortion = 2e-5
 
 // Fiber loses a little more of the higher colors. This is in dB per km, for each color.
 const tilt = 1e-4

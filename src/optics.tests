@@ -20,11 +20,11 @@ fn first_reception(route: Route, channels: [Channel]) -> Reception {
 }
 
 // By hand, with the textbook's SNR = 57.95 + input - noise figure for an amplifier at 193.7 THz:
-// the first gives 44.45 dB, each of the other four 37.45, each span's distortion 39.01 and the
-// receiver 47. Together that's 28.93.
+// the first gives 44.45 dB, each of the other four 37.45, each span's distortion 42.99 and the
+// receiver 47. Together that's 30.10.
 test "one channel over four equal spans matches a link budget worked by hand" {
   expect first_reception(Route.new([80, 80, 80, 80]), [at_color(24)])
-    == Reception { power: 2, snr: 28.93, margin: 16.93 }
+    == Reception { power: 2, snr: 30.10, margin: 18.10 }
 }
 
 test "channels share an amplifier's power once it runs out" {

@@ -1,10 +1,13 @@
 // Parses a line into a request, and checks the range of each value in it.
+import ./channel { Channel, Color, LaunchPower, Name, Rate, RequiredMargin }
 import ./route { BendLoss, Gain, Side, Work }
 import ./units { Db }
 
-pub type Request = work(Side, Work) | spans(Side) | help
+pub type Request = add(Channel) | drop(Name) | work(Side, Work) | spans(Side) | help
 
 pub table Verb | usage: Str {
+  add          | "add NAME COLOR(1..48) 100g|200g|400g [MARGIN(0..30) [POWER(-20..20)]]"
+  drop         | "drop NAME"
   cut          | "cut main|spare SPAN"
   splice       | "splice main|spare SPAN"
   bend         | "bend main|spare SPAN LOSS(0..40)"
@@ -25,6 +28,8 @@ pub fn parse(line: [u8]) -> Request fails ParseError {
 
 fn parse_arguments(verb: Verb, arguments: [Str]) -> Request? {
   match (verb, arguments) {
+    (:add, _) => :add(try parse_channel(arguments))
+    (:drop, [name]) => :drop(try Name.of(name))
     (:cut, [side, span]) => :work(try Side.from_name(side), :cut(try number(span)))
     (:splice, [side, span]) => :work(try Side.from_name(side), :splice(try number(span)))
     (:bend, [side, span, loss]) =>
@@ -35,6 +40,24 @@ fn parse_arguments(verb: Verb, arguments: [Str]) -> Request? {
     (:help, []) => :help
     else => none
   }
+}
+
+fn parse_channel(arguments: [Str]) -> Channel? {
+  [name, color, label, ..] = arguments else return none
+  if arguments.size > 5 { return none }
+
+  var parsed = Channel {
+    name: try Name.of(name),
+    color: try Color.of(try number(color)),
+    rate: try Rate.all.first_where(rate => rate.label == label),
+  }
+
+  if arguments.get(3) is some(margin) {
+    parsed.required_margin = try RequiredMargin.of(try Db.read(margin))
+  }
+
+  if arguments.get(4) is some(power) { parsed.power = try LaunchPower.of(try Db.read(power)) }
+  parsed
 }
 
 fn number(word: Str) -> Int? { word.parse_digits(10) }

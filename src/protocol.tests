@@ -17,3 +17,16 @@ expect parse("bend main 2 {each("-0.01", "40.01", "1.005", "nan", "1e400")}") fa
 
 expect parse("gain spare 1 17.25") == :work(:spare, :gain(1, 17.25))
 expect parse("gain spare 1 {each("-1", "35.01")}") fails :bad_arguments(:gain)
+
+expect parse("add Cards 7 400G")
+  == :add(Channel { name: "cards", color: 7, rate: :gigabits_400, required_margin: 3, power: 2 })
+
+expect parse("add b-2 48 100g 0 -1.5")
+  == :add(Channel { name: "b-2", color: 48, rate: :gigabits_100, required_margin: 0, power: -1.5 })
+
+expect parse("add {each("a=b", "é", "x".repeat(33))} 1 100g") fails :bad_arguments(:add)
+expect parse("add a {each("1", "0 100g", "49 100g", "1 300g")}") fails :bad_arguments(:add)
+
+expect parse(
+  "add a 1 100g {each("-1", "30.01", "3 20.01", "3 -21", "3 2 1")}"
+) fails :bad_arguments(:add)

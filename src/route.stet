@@ -63,6 +63,14 @@ pub fn Route.apply(edit self, work: Work) fails NotOnRoute {
   }
 }
 
+// The route as it will be once every cut is mended.
+pub fn Route.spliced(self) -> Route {
+  claim result.spans.all(span => not span.is_cut)
+  claim if @spans.all(span => not span.is_cut) { result == self }
+
+  Route { ..self, spans: @spans.map(span => Span { ..span, is_cut: false }) }
+}
+
 fn Route.span_index(self, number: Int) -> Size fails NotOnRoute {
   if not (1 <= number <= @spans.size) { fail NotOnRoute.span }
   number - 1

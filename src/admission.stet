@@ -1,0 +1,51 @@
+// Decides whether there's room for one more channel.
+import ./channel { Channel, Name }
+import ./optics
+import ./route { Route, Side }
+import ./units { Db }
+
+// The margin that a channel would be left with, which is less than it requires.
+pub data Shortfall { channel: Name, side: Side, margin: Db, required: Db }
+
+pub type Refusal = name_taken | color_taken(by: Name) | too_little_margin(Shortfall)
+
+// Light gets through the route, and leaves every channel with the margin that it requires.
+pub spec fn carries_well(route: Route, channels: [Channel]) -> Bool {
+  optics.trace(route, channels).received is some(received) and every index in 0..channels.size {
+    received[index].margin >= channels[index].required_margin
+  }
+}
+
+// Returns the channels with the new one last. A cut route is judged as it will be once it's
+// spliced, or a channel that was added during a repair could keep traffic from ever going back.
+pub fn admit(main: Route, spare: Route, channels: [Channel], new: Channel) -> List<Channel>
+    fails Refusal {
+  claim if succeeds { result == channels + [new] }
+  claim succeeds
+    == (channels.all(other => other.name != new.name and other.color != new.color)
+      and carries_well(main.spliced(), channels + [new])
+      and carries_well(spare.spliced(), channels + [new]))
+
+  if channels.any(other => other.name == new.name) { fail Refusal.name_taken }
+  if channels.first_where(other => other.color == new.color) is some(holder) {
+    fail Refusal.color_taken(holder.name)
+  }
+
+  proposed = channels + [new]
+  check_margins(:main, main.spliced(), proposed)
+  check_margins(:spare, spare.spliced(), proposed)
+  proposed
+}
+
+fn check_margins(side: Side, route: Route, channels: [Channel]) fails Refusal {
+  claim succeeds == carries_well(route, channels)
+
+  received = optics.trace(route, channels).received else panic("the route has been spliced")
+  for index, channel in channels {
+    margin = received[index].margin
+    required = channel.required_margin
+    if margin < required {
+      fail Refusal.too_little_margin(Shortfall { channel: channel.name, side, margin, required })
+    }
+  }
+}
