@@ -1,7 +1,7 @@
 // Carries out a request, and words its reply.
 import ./admission { Refusal, Shortfall }
 import ./protocol { Request, Verb }
-import ./route { Route }
+import ./reports
 import ./state { State }
 
 // Returns the reply, without its last newline.
@@ -19,7 +19,10 @@ pub fn run(edit state: State, request: Request) -> Text {
       state.link.work_on(side, work) catch part { return "err no-such-{part.name}" }
       "ok"
     }
-    :spans(side) => listing(span_lines(state.link.route(side)))
+    :channels => listing(reports.channels(state.link))
+    :spans(side) => listing(reports.spans(state.link.route(side)))
+    :amps(side) => listing(reports.amps(state.link, side))
+    :receivers(side) => listing(reports.receivers(state.link, side))
     :help => listing(Verb.all.map(verb => "{verb.usage}"))
   }
 }
@@ -37,12 +40,4 @@ fn listing(lines: [Text]) -> Text {
   var reply = "ok {lines.size}"
   for line in lines { reply.add("\n{line}") }
   reply
-}
-
-fn span_lines(route: Route) -> List<Text> {
-  List.filled_by(route.spans.size, index => {
-    span = route.spans[index]
-    fiber = if span.is_cut { "cut" } else { "whole" }
-    "span={index + 1} km={span.km} loss={span.design_loss()} bend={span.bend} fiber={fiber}"
-  })
 }

@@ -61,6 +61,37 @@ test "of two channels that are added at once, only the one that fits is accepted
   })
 }
 
+// By hand, as in optics.tests, one 80 km span leaves 35.43 dB and one of 90 km leaves 34.07.
+test "each channel's power, noise and margin are reported for both routes" with scenarios {
+  with_server(["--main", "80", "--spare", "90"], () => {
+    expect ask("channels") == ["ok 0"]
+    expect ask("add cards 24 400g") == ["ok"]
+    expect ask("channels")
+      == ["ok 1", "channel=cards color=24 rate=400g required=3.00 main=11.43 spare=10.07"]
+    expect ask("receivers spare") == ["ok 1", "channel=cards power=2.00 snr=34.07 margin=10.07"]
+
+    expect ask("cut spare 1") == ["ok"]
+    expect ask("channels")[1].ends_with(" main=11.43 spare=none")
+    expect ask("receivers spare")[1] == "channel=cards power=none snr=none margin=none"
+  })
+}
+
+test "the amplifier that feeds a cut stays shut down until it's spliced" with scenarios {
+  with_server(["--main", "80,70"], () => {
+    expect ask("amps main")[1] == "amp=1 set=10.00 state=on gain=10.00 in=none out=none"
+    expect ask("add cards 24 100g\ncut main 2\ngain main 2 20") == ["ok", "ok", "ok"]
+    expect ask("amps main") == [
+      "ok 3",
+      "amp=1 set=10.00 state=on gain=10.00 in=-8.00 out=2.00",
+      "amp=2 set=20.00 state=shut-down",
+      "amp=3 set=15.00 state=dark",
+    ]
+
+    expect ask("splice main 2") == ["ok"]
+    expect ask("amps main")[2] == "amp=2 set=20.00 state=on gain=20.00 in=-15.00 out=5.00"
+  })
+}
+
 test "a mistake in a command leaves the connection open" with scenarios {
   with_server([], () => {
     expect ask("cut main\n\r\ncut main 5\ncut spare 5")

@@ -3,7 +3,15 @@ import ./channel { Channel, Color, LaunchPower, Name, Rate, RequiredMargin }
 import ./route { BendLoss, Gain, Side, Work }
 import ./units { Db }
 
-pub type Request = add(Channel) | drop(Name) | work(Side, Work) | spans(Side) | help
+pub type Request =
+  | add(Channel)
+  | drop(Name)
+  | work(Side, Work)
+  | channels
+  | spans(Side)
+  | amps(Side)
+  | receivers(Side)
+  | help
 
 pub table Verb | usage: Str {
   add          | "add NAME COLOR(1..48) 100g|200g|400g [MARGIN(0..30) [POWER(-20..20)]]"
@@ -12,7 +20,10 @@ pub table Verb | usage: Str {
   splice       | "splice main|spare SPAN"
   bend         | "bend main|spare SPAN LOSS(0..40)"
   gain         | "gain main|spare AMP GAIN(0..35)"
+  channels     | "channels"
   spans        | "spans main|spare"
+  amps         | "amps main|spare"
+  receivers    | "receivers main|spare"
   help         | "help"
 }
 
@@ -36,7 +47,10 @@ fn parse_arguments(verb: Verb, arguments: [Str]) -> Request? {
       :work(try Side.from_name(side), :bend(try number(span), try BendLoss.of(try Db.read(loss))))
     (:gain, [side, amp, gain]) =>
       :work(try Side.from_name(side), :gain(try number(amp), try Gain.of(try Db.read(gain))))
+    (:channels, []) => :channels
     (:spans, [side]) => :spans(try Side.from_name(side))
+    (:amps, [side]) => :amps(try Side.from_name(side))
+    (:receivers, [side]) => :receivers(try Side.from_name(side))
     (:help, []) => :help
     else => none
   }
