@@ -1,6 +1,6 @@
 // Decides whether there's room for one more channel.
 import ./channel { Channel, Name }
-import ./optics
+import ./optics { carries_well }
 import ./route { Route, Side }
 import ./units { Db }
 
@@ -8,13 +8,6 @@ import ./units { Db }
 pub data Shortfall { channel: Name, side: Side, margin: Db, required: Db }
 
 pub type Refusal = name_taken | color_taken(by: Name) | too_little_margin(Shortfall)
-
-// Light gets through the route, and leaves every channel with the margin that it requires.
-pub spec fn carries_well(route: Route, channels: [Channel]) -> Bool {
-  optics.trace(route, channels).received is some(received) and every index in 0..channels.size {
-    received[index].margin >= channels[index].required_margin
-  }
-}
 
 // Returns the channels with the new one last. A cut route is judged as it will be once it's
 // spliced, or a channel that was added during a repair could keep traffic from ever going back.

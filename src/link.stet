@@ -1,6 +1,7 @@
 // The link between the two sites. Nothing here waits or reads a clock.
-import ./admission { Refusal, carries_well }
+import ./admission { Refusal }
 import ./channel { Channel }
+import ./optics { carries_well }
 import ./route { NotOnRoute, Route, Side, Work }
 
 pub type Link {

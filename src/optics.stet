@@ -68,6 +68,13 @@ pub fn trace(route: Route, channels: [Channel]) -> Trace {
   Trace { amps, received: List.filled_by(channels.size, i => receive(beam[i], channels[i])) }
 }
 
+// Light gets through the route, and leaves every channel with the margin that it requires.
+pub spec fn carries_well(route: Route, channels: [Channel]) -> Bool {
+  trace(route, channels).received is some(received) and every index in 0..channels.size {
+    received[index].margin >= channels[index].required_margin
+  }
+}
+
 fn launch(channel: Channel) -> Light {
   Light { signal: linear(F64(channel.power - route.multiplexer_loss)), noise: 0.0 }
 }

@@ -63,6 +63,18 @@ pub fn Route.apply(edit self, work: Work) fails NotOnRoute {
   }
 }
 
+// The number of the cut span that's nearest to the transmitters.
+pub fn Route.first_cut(self) -> Int? {
+  claim (result is none) == @spans.all(span => not span.is_cut)
+  claim if result is some(number) {
+    1 <= number <= @spans.size
+      and @spans[number - 1].is_cut
+      and every index in 0..number - 1 { not @spans[index].is_cut }
+  }
+
+  (try @spans.find_where(span => span.is_cut)) + 1
+}
+
 // The route as it will be once every cut is mended.
 pub fn Route.spliced(self) -> Route {
   claim result.spans.all(span => not span.is_cut)

@@ -1,0 +1,35 @@
+// How well a route carries the channels.
+import ./channel { Channel }
+import ./optics { carries_well }
+import ./route { Route }
+
+// `short` counts the channels that are below their required margin, and `lost` those of them that
+// can't be read at all. A cut loses every channel.
+pub data Health { first_cut: Int? = none, lost: Int = 0, short: Int = 0 } where 0 <= lost <= short
+
+pub fn Health.has_fault(self) -> Bool { @first_cut is not none or @short > 0 }
+
+// A lost channel matters more than any number of short ones. A cut breaks a tie, so it moves
+// traffic even before there are any channels.
+pub fn Health.is_better_than(self, other: Health) -> Bool {
+  claim if result { @lost <= other.lost and other.has_fault() }
+  claim if @lost < other.lost or (other.has_fault() and not @has_fault()) { result }
+
+  (@lost, @short, @first_cut is not none) < (other.lost, other.short, other.first_cut is not none)
+}
+
+pub fn assess(route: Route, channels: [Channel]) -> Health {
+  claim result.first_cut == route.first_cut()
+  claim result.has_fault() == not carries_well(route, channels)
+
+  received = optics.trace(route, channels).received
+    else return Health { first_cut: route.first_cut(), lost: channels.size, short: channels.size }
+
+  var lost = 0, short = 0
+  for index, channel in channels {
+    if received[index].margin < channel.required_margin { short += 1 }
+    if received[index].margin < 0 { lost += 1 }
+  }
+
+  Health { lost, short }
+}

@@ -1,0 +1,53 @@
+const sound = Health {}
+const cut = Health { first_cut: 1, lost: 2, short: 2 }
+const degraded = Health { short: 1 }
+
+// Traffic is on the spare, and the main route has just been spliced.
+fn just_repaired(waiting_period: WaitingPeriod = 5m) -> Protection {
+  var protection = Protection.new(waiting_period)
+  protection.observe(cut, sound)
+  protection.observe(sound, sound)
+  protection
+}
+
+test "traffic returns at the very end of the wait" {
+  var protection = just_repaired()
+  protection.pass_time(5m - 1us)
+  expect protection.active is :spare and protection.returns_in() == 1us
+  protection.pass_time(1us)
+  expect protection.active is :main and protection.returns_in() is none
+}
+
+test "even an instant's fault starts the wait again" {
+  var protection = just_repaired()
+  protection.pass_time(4m)
+  protection.observe(each(cut, degraded), sound)
+  protection.pass_time(each(0s, 1h))
+  expect protection.returns_in() is none
+  protection.observe(sound, sound)
+  expect protection.returns_in() == 5m
+}
+
+test "a fault on the spare neither shortens the wait nor restarts it" {
+  var protection = just_repaired()
+  protection.pass_time(4m)
+  protection.observe(sound, cut)
+  expect protection.active is :spare and protection.returns_in() == 1m
+}
+
+test "with both routes cut, traffic takes whichever is spliced first" {
+  var protection = Protection.new(5m)
+  protection.observe(sound, cut)
+  protection.observe(cut, cut)
+  expect protection.active is :main
+
+  if each(true, false) {
+    protection.observe(sound, cut)
+    expect protection.active is :main
+  } else {
+    protection.observe(cut, sound)
+    expect protection.active is :spare
+  }
+}
+
+expect just_repaired(0s).active is :main
