@@ -19,6 +19,7 @@ pub fn run(edit state: State, request: Request) -> Text {
       state.link.work_on(side, work) catch part { return "err no-such-{part.name}" }
       "ok"
     }
+    :status => listing(reports.status(state.link))
     :channels => listing(reports.channels(state.link))
     :spans(side) => listing(reports.spans(state.link.route(side)))
     :amps(side) => listing(reports.amps(state.link, side))

@@ -1,14 +1,33 @@
 // The link between the two sites. Nothing here waits or reads a clock.
 import ./admission { Refusal }
 import ./channel { Channel }
+import ./health { Health, assess }
 import ./optics { carries_well }
+import ./protection { Protection, WaitingPeriod }
 import ./route { NotOnRoute, Route, Side, Work }
 
 pub type Link {
   pub readonly main: Route,
   pub readonly spare: Route,
   pub readonly channels: List<Channel> = [],  // in the order that they were added
+  pub readonly protection: Protection,
 }
+  // The switch always acts on the routes and channels as they are now.
+  claim @protection.main == assess(@main, @channels)
+  claim @protection.spare == assess(@spare, @channels)
+  claim @protection.main.has_fault() == not carries_well(@main, @channels)
+
+  // Traffic only returns to a main route that gives every channel its margin, after the wait.
+  claim every method {
+    if old @protection.active is :spare and @protection.active is :main {
+      carries_well(@main, @channels) and @protection.wait_left == 0s
+    }
+  }
+
+  // No command shortens the wait.
+  claim every method except [pass_time] { @protection.wait_left >= old @protection.wait_left }
+  claim every method { @protection.waiting_period == old @protection.waiting_period }
+
   // No two channels have the same name or the same color.
   claim every i in 0..@channels.size {
     every j in 0..i {
@@ -18,7 +37,11 @@ pub type Link {
 
 pub data NoSuchChannel {}
 
-pub fn Link.new(take main: Route, take spare: Route) -> Link { Link { main, spare } }
+pub fn Link.new(take main: Route, take spare: Route, waiting_period: WaitingPeriod) -> Link {
+  var protection = Protection.new(waiting_period)
+  reassess(edit protection, main, spare, [])
+  Link { main, spare, protection }
+}
 
 pub fn Link.route(self, side: Side) -> read Route {
   match side {
@@ -27,11 +50,20 @@ pub fn Link.route(self, side: Side) -> read Route {
   }
 }
 
+pub fn Link.health(self, side: Side) -> Health {
+  match side {
+    :main => @protection.main
+    :spare => @protection.spare
+  }
+}
+
 pub fn Link.work_on(edit self, side: Side, work: Work) fails NotOnRoute {
   match side {
     :main => @main.apply(work)
     :spare => @spare.apply(work)
   }
+
+  reassess(edit @protection, @main, @spare, @channels)
 }
 
 pub fn Link.add(edit self, channel: Channel) fails Refusal {
@@ -46,9 +78,28 @@ pub fn Link.add(edit self, channel: Channel) fails Refusal {
   }
 
   @channels = admission.admit(@main, @spare, @channels, channel)
+  reassess(edit @protection, @main, @spare, @channels)
 }
 
 pub fn Link.drop(edit self, name: Str) fails NoSuchChannel {
   index = @channels.find_where(channel => channel.name == name) else fail NoSuchChannel {}
   _ = @channels.remove(index)
+  reassess(edit @protection, @main, @spare, @channels)
+}
+
+pub fn Link.pass_time(edit self, elapsed: Duration) {
+  require elapsed >= 0s
+
+  claim @protection.wait_left >= old @protection.wait_left - elapsed
+
+  // Traffic does return, once the main route has been good for long enough.
+  claim if carries_well(@main, @channels) and elapsed >= old @protection.wait_left {
+    @protection.active is :main
+  }
+
+  @protection.pass_time(elapsed)
+}
+
+fn reassess(edit protection: Protection, main: Route, spare: Route, channels: [Channel]) {
+  protection.observe(assess(main, channels), assess(spare, channels))
 }

@@ -4,6 +4,7 @@ import net
 import tasks
 import server/listener
 import ./link { Link }
+import ./protection { WaitingPeriod }
 import ./route { Route }
 import ./state { Shared }
 import ./talk
@@ -13,6 +14,8 @@ data Options is cli.Cli {
   listen: net.Address,             // where clients connect
   main: Text = "80,70,85,75",      // the length of each span of the main route, in km
   spare: Text = "90,85,95,80,90",  // the same for the spare route
+  // how long the main route must be free of faults before traffic returns
+  wait: WaitingPeriod = 5m,
 }
 
 fn read_route(lengths: Str) -> Route {
@@ -26,7 +29,8 @@ fn read_route(lengths: Str) -> Route {
 fn main() {
   options = cli.read<Options>("fiberlink")
   address = options.listen
-  with Shared = state.new(Link.new(read_route(options.main), read_route(options.spare))) {
+  start = Link.new(read_route(options.main), read_route(options.spare), options.wait)
+  with Shared = state.new(start) {
     has_listened = listener.serve(
       address.host,
       address.port,

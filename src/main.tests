@@ -1,6 +1,6 @@
 // These tests run the real main on a simulated network and clock.
 import tasks
-import server/scenarios { checkpoint, send_sigterm, write_bytes }
+import server/scenarios { checkpoint, move_clock, send_sigterm, wait, write_bytes }
 
 fn with_server(flags: [Str], scenario: fn()) {
   scenarios.run(main, settings: ["--listen", "127.0.0.1:8090"] + flags, scenario)
@@ -89,6 +89,38 @@ test "the amplifier that feeds a cut stays shut down until it's spliced" with sc
 
     expect ask("splice main 2") == ["ok"]
     expect ask("amps main")[2] == "amp=2 set=20.00 state=on gain=20.00 in=-15.00 out=5.00"
+  })
+}
+
+test "a cut moves traffic, which returns five minutes after the splice" with scenarios {
+  with_server([], () => {
+    expect ask("add cards 24 400g\ncut main 3\ncut main 2") == ["ok", "ok", "ok"]
+    expect ask("status") == [
+      "ok 3",
+      "active=spare traffic=good returns-in=none",
+      "route=main first-broken-span=2 below-margin=1 lost=1",
+      "route=spare first-broken-span=none below-margin=0 lost=0",
+    ]
+
+    expect ask("splice main 2\nstatus")[3].starts_with("route=main first-broken-span=3 ")
+    wait(6m)
+    expect ask("splice main 3\nstatus")[2] == "active=spare traffic=good returns-in=300.000"
+
+    move_clock(1h)  // Setting the date doesn't count as waiting.
+    wait(299s)
+    expect ask("status")[1].starts_with("active=spare traffic=good returns-in=0.")
+    wait(1s)
+    expect ask("status")[1] == "active=main traffic=good returns-in=none"
+  })
+}
+
+test "traffic leaves a bent route, unless the spare is worse" with scenarios {
+  with_server(["--wait", "0s"], () => {
+    expect ask("add cards 24 400g\nbend main 1 5\nstatus")[3]
+      .starts_with("active=spare traffic=good")
+    expect ask("bend main 1 0\nstatus")[2].starts_with("active=main traffic=good")
+    expect ask("cut spare 1\nbend main 1 5\nstatus")[3].starts_with("active=main traffic=degraded")
+    expect ask("bend main 1 20\nstatus")[2].starts_with("active=main traffic=lost")
   })
 }
 

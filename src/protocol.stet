@@ -7,6 +7,7 @@ pub type Request =
   | add(Channel)
   | drop(Name)
   | work(Side, Work)
+  | status
   | channels
   | spans(Side)
   | amps(Side)
@@ -20,6 +21,7 @@ pub table Verb | usage: Str {
   splice       | "splice main|spare SPAN"
   bend         | "bend main|spare SPAN LOSS(0..40)"
   gain         | "gain main|spare AMP GAIN(0..35)"
+  status       | "status"
   channels     | "channels"
   spans        | "spans main|spare"
   amps         | "amps main|spare"
@@ -47,6 +49,7 @@ fn parse_arguments(verb: Verb, arguments: [Str]) -> Request? {
       :work(try Side.from_name(side), :bend(try number(span), try BendLoss.of(try Db.read(loss))))
     (:gain, [side, amp, gain]) =>
       :work(try Side.from_name(side), :gain(try number(amp), try Gain.of(try Db.read(gain))))
+    (:status, []) => :status
     (:channels, []) => :channels
     (:spans, [side]) => :spans(try Side.from_name(side))
     (:amps, [side]) => :amps(try Side.from_name(side))

@@ -1,8 +1,26 @@
 // The lines that callers read. Each is a row of key=value pairs.
+import ./health { Health }
 import ./link { Link }
 import ./optics { Amp, Trace }
 import ./route { Route, Side }
 import ./units { Db }
+
+pub fn status(link: Link) -> List<Text> {
+  active = link.protection.active
+  returns_in = link.protection.returns_in().map(seconds)
+  var lines: List<Text> = [
+    "active={active} traffic={describe_traffic(link.health(active))} returns-in={returns_in else "none"}",
+  ]
+  for side in Side.all {
+    health = link.health(side)
+    first_cut = health.first_cut.map(span => "{span}") else "none"
+    lines.push(
+      "route={side} first-broken-span={first_cut} below-margin={health.short} lost={health.lost}"
+    )
+  }
+
+  lines
+}
 
 pub fn channels(link: Link) -> List<Text> {
   main = optics.trace(link.main, link.channels)
@@ -38,6 +56,17 @@ pub fn receivers(link: Link, side: Side) -> List<Text> {
     "channel={link.channels[index].name} power={figure(reception?.power)}"
       + " snr={figure(reception?.snr)} margin={figure(reception?.margin)}"
   })
+}
+
+fn describe_traffic(health: Health) -> Str {
+  if health.first_cut is not none or health.lost > 0 { return "lost" }
+  if health.short > 0 { "degraded" } else { "good" }
+}
+
+// This rounds up, so that a wait is never shown as over before it is.
+fn seconds(duration: Duration) -> Text {
+  ms = duration.round_up(1ms).ms()
+  "{ms / 1000}.{(ms % 1000).zero_pad(3)}"
 }
 
 fn describe_amp(amp: Amp) -> Text {

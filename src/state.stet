@@ -5,6 +5,15 @@ import ./link { Link }
 
 pub shared port Shared = SharedState<State>
 
-pub data State { link: Link }
+pub data State { link: Link, now: MonotonicTime }
 
-pub fn new(take link: Link) -> SharedState<State> { shared_state.new(State { link }) }
+pub fn new(take link: Link) -> SharedState<State> {
+  shared_state.new(State { link, now: Clock.monotonic() })
+}
+
+// Nobody can see the link between commands, so it needs no timer. Each command calls this first,
+// and a wait that ran out meanwhile ends before the command takes effect.
+pub fn State.catch_up(edit self, now: MonotonicTime) {
+  @link.pass_time(now - @now)
+  @now = now
+}

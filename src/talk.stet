@@ -33,7 +33,11 @@ pub fn handle_connection(edit connection: listener.Connection) {
       continue
     }
 
-    reply = shared_state.change(Shared, (state, _) => commands.run(edit state, request))
+    reply = shared_state.change(Shared, (state, _) => {
+      state.catch_up(Clock.monotonic())
+      commands.run(edit state, request)
+    })
+
     connection.send("{reply}\n")
   }
 }
