@@ -8,18 +8,26 @@ import ./state { State }
 pub fn run(edit state: State, request: Request) -> Text {
   match request {
     :add(channel) => {
-      state.link.add(channel) catch refusal { return "err {describe_refusal(refusal)}" }
+      state.change_link(link => link.add(channel)) catch refusal {
+        return "err {describe_refusal(refusal)}"
+      }
+
       "ok"
     }
     :drop(name) => {
-      state.link.drop(name) catch _ { return "err no-such-channel" }
+      state.change_link(link => link.drop(name)) catch _ { return "err no-such-channel" }
       "ok"
     }
     :work(side, work) => {
-      state.link.work_on(side, work) catch part { return "err no-such-{part.name}" }
+      state.change_link(link => link.work_on(side, work)) catch part {
+        return "err no-such-{part.name}"
+      }
+
       "ok"
     }
     :status => listing(reports.status(state.link))
+    :alarms => listing(reports.alarms(state.link))
+    :events(after) => listing(state.log_after(after).map(reports.log_line))
     :channels => listing(reports.channels(state.link))
     :spans(side) => listing(reports.spans(state.link.route(side)))
     :amps(side) => listing(reports.amps(state.link, side))

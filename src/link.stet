@@ -1,5 +1,6 @@
 // The link between the two sites. Nothing here waits or reads a clock.
 import ./admission { Refusal }
+import ./alarms { events_between }
 import ./channel { Channel }
 import ./health { Health, assess }
 import ./optics { carries_well }
@@ -16,6 +17,9 @@ pub type Link {
   claim @protection.main == assess(@main, @channels)
   claim @protection.spare == assess(@spare, @channels)
   claim @protection.main.has_fault() == not carries_well(@main, @channels)
+  claim @protection.spare.has_fault() == not carries_well(@spare, @channels)
+  claim @protection.main.first_cut == @main.first_cut()
+  claim @protection.spare.first_cut == @spare.first_cut()
 
   // Traffic only returns to a main route that gives every channel its margin, after the wait.
   claim every method {
@@ -58,6 +62,21 @@ pub fn Link.health(self, side: Side) -> Health {
 }
 
 pub fn Link.work_on(edit self, side: Side, work: Work) fails NotOnRoute {
+  claim @channels == old @channels
+  claim if fails { identical(self, old self) }
+
+  // On a link with no faults, a cut raises one alarm, for that span. If it takes the main route
+  // from the traffic, it also causes one switch.
+  spec had_no_fault = not old @protection.main.has_fault() and not old @protection.spare.has_fault()
+  claim if succeeds and had_no_fault and work is :cut(span) {
+    events_between(old @protection, @protection)
+      == if side is :main and old @protection.active is :main {
+        [:raised(:main, :fiber_cut(span)), :switched(:spare)]
+      } else {
+        [:raised(side, :fiber_cut(span))]
+      }
+  }
+
   match side {
     :main => @main.apply(work)
     :spare => @spare.apply(work)

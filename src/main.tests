@@ -124,6 +124,44 @@ test "traffic leaves a bent route, unless the spare is worse" with scenarios {
   })
 }
 
+// The events after a number, without their numbers and times.
+fn events_after(number: Int) -> List<Text> {
+  ask("events {number}")[1..].map(line => "{line.cut_text("event=").1 else panic("it has one")}")
+}
+
+test "a cut raises one alarm and one switch, however many channels it darkens" with scenarios {
+  with_server([], () => {
+    for color in 1..=12 { expect ask("add c{color} {color} 200g") == ["ok"] }
+    expect ask("alarms\nevents") == ["ok 0", "ok 0"]
+
+    expect ask("cut main 2\ncut main 2\ncut main 4") == ["ok", "ok", "ok"]
+    expect ask("alarms") == ["ok 1", "route=main alarm=fiber-cut span=2"]
+    expect events_after(0) == ["raised route=main alarm=fiber-cut span=2", "switched route=spare"]
+
+    // The second cut shows once light can reach it.
+    expect ask("splice main 2") == ["ok"]
+    expect events_after(2)
+      == ["cleared route=main alarm=fiber-cut span=2", "raised route=main alarm=fiber-cut span=4"]
+  })
+}
+
+test "each route has its own alarm" with scenarios {
+  with_server([], () => {
+    expect ask("add cards 24 400g\nbend main 1 5\nbend spare 1 20") == ["ok", "ok", "ok"]
+    expect ask("alarms")
+      == ["ok 2", "route=main alarm=low-margin", "route=spare alarm=channels-lost"]
+    expect ask("drop cards\nalarms") == ["ok", "ok 0"]
+  })
+}
+
+test "clients that make the same cut at once cause one alarm and one switch" with scenarios {
+  with_server([], () => {
+    replies = simulate(only: [], () => tasks.map_index(3, i => ask_as("client-{i}", "cut main 3")))
+    expect replies.all(reply => reply == ["ok"])
+    expect events_after(0) == ["raised route=main alarm=fiber-cut span=3", "switched route=spare"]
+  })
+}
+
 test "a mistake in a command leaves the connection open" with scenarios {
   with_server([], () => {
     expect ask("cut main\n\r\ncut main 5\ncut spare 5")

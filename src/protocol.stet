@@ -8,6 +8,8 @@ pub type Request =
   | drop(Name)
   | work(Side, Work)
   | status
+  | alarms
+  | events(after: Int)
   | channels
   | spans(Side)
   | amps(Side)
@@ -22,6 +24,8 @@ pub table Verb | usage: Str {
   bend         | "bend main|spare SPAN LOSS(0..40)"
   gain         | "gain main|spare AMP GAIN(0..35)"
   status       | "status"
+  alarms       | "alarms"
+  events       | "events [AFTER]"
   channels     | "channels"
   spans        | "spans main|spare"
   amps         | "amps main|spare"
@@ -50,6 +54,9 @@ fn parse_arguments(verb: Verb, arguments: [Str]) -> Request? {
     (:gain, [side, amp, gain]) =>
       :work(try Side.from_name(side), :gain(try number(amp), try Gain.of(try Db.read(gain))))
     (:status, []) => :status
+    (:alarms, []) => :alarms
+    (:events, []) => :events(0)
+    (:events, [after]) => :events(try number(after))
     (:channels, []) => :channels
     (:spans, [side]) => :spans(try Side.from_name(side))
     (:amps, [side]) => :amps(try Side.from_name(side))

@@ -1,8 +1,10 @@
 // The lines that callers read. Each is a row of key=value pairs.
+import ./alarms { Alarm, root_alarm }
 import ./health { Health }
 import ./link { Link }
 import ./optics { Amp, Trace }
 import ./route { Route, Side }
+import ./state { LogEntry }
 import ./units { Db }
 
 pub fn status(link: Link) -> List<Text> {
@@ -20,6 +22,20 @@ pub fn status(link: Link) -> List<Text> {
   }
 
   lines
+}
+
+pub fn alarms(link: Link) -> List<Text> {
+  Side.all.filter_map(side => describe_alarm(side, try root_alarm(link.health(side))))
+}
+
+pub fn log_line(entry: LogEntry) -> Text {
+  what = match entry.event {
+    :raised(side, alarm) => "raised {describe_alarm(side, alarm)}"
+    :cleared(side, alarm) => "cleared {describe_alarm(side, alarm)}"
+    :switched(side) => "switched route={side}"
+  }
+
+  "number={entry.number} at={seconds(entry.at)} event={what}"
 }
 
 pub fn channels(link: Link) -> List<Text> {
@@ -67,6 +83,14 @@ fn describe_traffic(health: Health) -> Str {
 fn seconds(duration: Duration) -> Text {
   ms = duration.round_up(1ms).ms()
   "{ms / 1000}.{(ms % 1000).zero_pad(3)}"
+}
+
+fn describe_alarm(side: Side, alarm: Alarm) -> Text {
+  match alarm {
+    :fiber_cut(span) => "route={side} alarm=fiber-cut span={span}"
+    :channels_lost => "route={side} alarm=channels-lost"
+    :low_margin => "route={side} alarm=low-margin"
+  }
 }
 
 fn describe_amp(amp: Amp) -> Text {

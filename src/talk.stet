@@ -14,6 +14,7 @@ pub const options: listener.Options = listener.Options {
   read_timeout: 60s,
   shutdown_timeout: 4s,
   files_per_connection: 0,
+  memory_per_connection: 256 << 10,  // for the longest reply, which is the whole event log
   limits: tasks.Limits { cpu: :per_slice(10s), memory: 2 << 20 },
 }
 

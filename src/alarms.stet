@@ -1,0 +1,36 @@
+// A route has one alarm at most, for the root of its trouble. A cut doesn't raise more for the
+// amplifiers and channels that it darkens, or for a second cut that no light reaches.
+import ./health { Health }
+import ./protection { Protection }
+import ./route { Side }
+
+pub type Alarm = fiber_cut(span: Int) | channels_lost | low_margin
+
+pub type Event = raised(Side, Alarm) | cleared(Side, Alarm) | switched(to: Side)
+
+pub fn root_alarm(health: Health) -> Alarm? {
+  claim (result is not none) == health.has_fault()
+
+  if health.first_cut is some(span) { return :fiber_cut(span) }
+  if health.lost > 0 { return :channels_lost }
+  if health.short > 0 { return :low_margin }
+  none
+}
+
+// What a change has caused, with the alarms before the switch that they explain.
+pub fn events_between(before: Protection, after: Protection) -> List<Event> {
+  var events =
+    alarm_events(:main, before.main, after.main) + alarm_events(:spare, before.spare, after.spare)
+  if after.active != before.active { events.push(:switched(after.active)) }
+  events
+}
+
+fn alarm_events(side: Side, before: Health, after: Health) -> List<Event> {
+  old_alarm = root_alarm(before)
+  new_alarm = root_alarm(after)
+  var events = List<Event>()
+  if new_alarm == old_alarm { return events }
+  if old_alarm is some(alarm) { events.push(:cleared(side, alarm)) }
+  if new_alarm is some(alarm) { events.push(:raised(side, alarm)) }
+  events
+}
