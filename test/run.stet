@@ -1,19 +1,94 @@
-// Runs the built server over real sockets. Its path is in PROGRAM, and a free port is in PORT.
+// Runs the built server over real sockets, at its largest sizes and on the real clock. Its path is
+// in PROGRAM, and a free port is in PORT.
 import exec
 import net
 import settings
+import tasks
+import server/listener { Connection }
+
+fn check(holds: Bool, what: Str) {
+  if holds { return }
+  Log.line("wrong: {what}")
+  tasks.quit(1)
+}
+
+// Sends a command, and returns the first line of its reply and then any listing.
+fn ask(edit client: Connection, command: Str) -> List<Text> {
+  client.send("{command}\n")
+  var lines: List<Text> = [client.read_line(256).utf8_lossy()]
+  count = lines[0].strip_prefix("ok ")?.to_int() else 0
+  for _ in 0..count { lines.push(client.read_line(256).utf8_lossy()) }
+  lines
+}
+
+fn order(edit client: Connection, command: Str) {
+  check(ask(edit client, command) == ["ok"], command)
+}
+
+fn with_client(port: net.Port, work: fn(edit Connection) fails listener.EndReason) {
+  socket = net.connect("127.0.0.1", port)
+  var client = listener.wrap_outgoing(socket.id(), 30s)
+  work(edit client)
+}
+
+fn fill_every_color(edit client: Connection) {
+  for color in 1..=48 { order(edit client, "add c{color} {color} 100g") }
+  for listing in ["channels", "receivers main"] {
+    check(ask(edit client, listing).size == 49, listing)
+  }
+
+  check(ask(edit client, "amps spare").size == 34, "amps spare")
+}
+
+fn cut_and_wait(edit client: Connection) {
+  order(edit client, "cut main 32")
+  check(ask(edit client, "status")[1].starts_with("active=spare traffic=good"), "the switch")
+  order(edit client, "splice main 32")
+  _ = tasks.sleep(1s)
+  check(ask(edit client, "status")[1].starts_with("active=main traffic=good"), "the return")
+  check(ask(edit client, "events").size == 5, "an alarm, its end and two switches")
+}
+
+fn cut_repeatedly(edit client: Connection, span: Int) {
+  for _ in 0..20 {
+    order(edit client, "cut spare {span}")
+    order(edit client, "splice spare {span}")
+    check(ask(edit client, "channels").size == 49, "channels, under load")
+  }
+}
+
+fn overflow_the_log(edit client: Connection) {
+  for _ in 0..25 { cut_repeatedly(edit client, 1) }
+  check(ask(edit client, "events").size == 1001, "a full log")
+  check(ask(edit client, "alarms") == ["ok 0"], "every cut is spliced")
+}
 
 fn main() {
   program = Env.get("PROGRAM") else panic("PROGRAM isn't set")
   port = settings.port("PORT") else panic("PORT isn't set")
-  command = exec.any_program(program, ["--listen", "127.0.0.1:{port}"])
-  :started(server) = exec.start(command, exec.Start { output: :pipe, error: :inherit })
-    else panic("the server didn't start")
+  address = "127.0.0.1:{port}"
+
+  for (flag, value) in [("--main", "80,151"), ("--spare", ""), ("--wait", "-1s")] {
+    refused = exec.run(exec.any_program(program, ["--listen", address, flag, value]), timeout: 10s)
+    check(refused.status is :exited(2), "{flag} {value}")
+  }
+
+  longest = "80,".repeat(31) + "80"
+  flags = ["--listen", address, "--main", longest, "--spare", longest, "--wait", "1s"]
+  :started(server) = exec.start(exec.any_program(program, flags), exec.Start {
+    output: :pipe,
+    error: :inherit,
+  }) else panic("the server didn't start")
+
   if Exec.stream(server, :output)?.next() is none { panic("the server didn't start") }
 
-  client = net.connect("127.0.0.1", port)
-  client.add("cut main 1\n".bytes)
-  if (client.next() else []) != "ok\n" { panic("the cut wasn't accepted") }
+  with_client(port, fill_every_color)
+  with_client(port, cut_and_wait)
+  _ = tasks.map_index(
+    100,
+    i => with_client(port, client => cut_repeatedly(edit client, i % 32 + 1)),
+  )
+  with_client(port, overflow_the_log)
 
-  if exec.stop(server, :term, 10s) is not :exited(0) { panic("the server didn't stop cleanly") }
+  check(exec.stop(server, :term, 10s) is :exited(0), "a clean stop")
 }
