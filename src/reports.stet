@@ -9,10 +9,9 @@ import ./units { Db }
 
 pub fn status(link: Link) -> List<Text> {
   active = link.protection.active
-  returns_in = link.protection.returns_in().map(seconds)
-  var lines: List<Text> = [
-    "active={active} traffic={describe_traffic(link.health(active))} returns-in={returns_in else "none"}",
-  ]
+  returns_in = link.protection.returns_in().map(seconds) else "none"
+  traffic = describe_traffic(link.health(active))
+  var lines: List<Text> = ["active={active} traffic={traffic} returns-in={returns_in}"]
   for side in Side.all {
     health = link.health(side)
     first_cut = health.first_cut.map(span => "{span}") else "none"
