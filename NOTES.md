@@ -14,3 +14,14 @@
 6. Channels share an amplifier's power, and together never get more than it has.
 
 ## Other rules
+- A new channel has to have its own margin too. While any channel is below its margin on either route, no channel is added, unless adding it would cure that.
+- A cut doesn't stop a channel from being added. That route is judged as it will be once it's spliced, with its bends and gains as they are.
+- If several channels would fall short, the refusal names one on the main route before the spare, and there the oldest.
+- Bends and gains are never refused for the harm that they'd do, since that's what is being rehearsed.
+- Only a cut makes a span "broken". A bend, however sharp, raises `low-margin` or `channels-lost`, which name no span.
+- A splice leaves the span's bend, adds no loss, and restarts its amplifier at once. A gain that's set while an amplifier is shut down applies from then.
+- Cutting a span that's cut, or splicing one that's whole, is accepted and changes nothing.
+- A fault on the spare doesn't restart the wait, and nor does a change to the main route that causes no fault. Changing the machine's date doesn't affect it.
+- Margins are rounded down to 0.01 dB before they're shown or judged.
+- A name is 1 to 32 letters, digits, `-` or `_`, and is kept in lower case.
+- A blank line gets no reply. A connection closes after an hour of silence, or a minute partway through a line.

@@ -1,8 +1,84 @@
 # Amplified Fiber Link
 
-A TCP server that plays a main and a spare optical route between two data centers, for rehearsing maintenance.
+A TCP server that plays a main and a spare optical route between two data centers, for rehearsing maintenance. You add channels, adjust gains, and bend or cut fibers. It works out power and noise along both routes, moves traffic when quality fails, and reports margins and alarms.
 
     stet build
-    tmp/main --listen 127.0.0.1:7400
+    tmp/main --listen 127.0.0.1:7400 --wait 10s
 
-Connect to it and send `help` for the commands.
+`--wait` is the waiting period before traffic returns to the main route (5m by default). `--main 80,70,85,75` and `--spare 90,85,95,80,90` give the spans in km, and those are the defaults. A route has up to 32 spans of up to 150 km.
+
+All callers share one link, and it's kept in memory, so a restart begins a new rehearsal. There's no sign-in: anyone who can reach the address can change anything.
+
+## A rehearsal
+Connect with a line client, such as `nc 127.0.0.1 7400`, and type what follows each `>`.
+
+    > add cards 24 400g 3.5
+    ok
+    > add backup 25 100g 0 13
+    ok
+    > add mirror 26 100g 0 13
+    ok
+    > add video 27 100g 0 13
+    err too-little-margin channel=cards route=spare margin=3.28 required=3.50
+    > channels
+    ok 3
+    channel=cards color=24 rate=400g required=3.50 main=6.36 spare=3.84
+    channel=backup color=25 rate=100g required=0.00 main=2.98 spare=2.02
+    channel=mirror color=26 rate=100g required=0.00 main=3.00 spare=2.05
+    > cut main 2
+    ok
+    > alarms
+    ok 1
+    route=main alarm=fiber-cut span=2
+    > amps main
+    ok 5
+    amp=1 set=10.00 state=on gain=10.00 in=6.18 out=16.18
+    amp=2 set=17.00 state=shut-down
+    amp=3 set=15.00 state=dark
+    amp=4 set=18.00 state=dark
+    amp=5 set=16.00 state=dark
+    > splice main 2
+    ok
+
+Now `status` shows `active=spare` and counts down. Ten seconds later it shows `active=main`, and `events` has the whole story.
+
+## Commands
+A command is one line, in either case. The reply is `ok`, or `ok N` followed by N lines, or `err` and a reason. A refused command changes nothing. ROUTE is `main` or `spare`. Figures are in dB, or dBm for a power, with up to two decimals.
+
+| Command | What it does |
+|-|-|
+| `add NAME COLOR RATE [MARGIN [POWER]]` | Adds a channel to both routes. COLOR is 1 to 48, and RATE is `100g`, `200g` or `400g`. MARGIN is what it requires (0 to 30, default 3), and POWER is its transmitter's (-20 to 20, default 2) |
+| `drop NAME` | Removes a channel |
+| `cut ROUTE SPAN`, `splice ROUTE SPAN` | Cuts a fiber, or mends the cut |
+| `bend ROUTE SPAN LOSS` | Sets a span's extra loss, from 0 (straight) to 40 |
+| `gain ROUTE AMP GAIN` | Sets an amplifier's gain, from 0 to 35 |
+| `status` | The active route, whether traffic is `good`, `degraded` or `lost`, the seconds until it returns, and each route's first broken span |
+| `channels` | Each channel's margin on both routes, or `none` where there's no light |
+| `alarms` | Each route's root alarm, if it has one: `fiber-cut`, or else `channels-lost`, or else `low-margin` |
+| `events [AFTER]` | The last 1,000 alarms and switches, or those after a number, with seconds since the start |
+| `spans ROUTE`, `amps ROUTE`, `receivers ROUTE` | The fibers, the amplifiers, and each channel's power and signal-to-noise ratio at the far end |
+| `help` | Lists the commands |
+
+The reasons are `usage`, `no-such-span`, `no-such-amp`, `no-such-channel`, `name-taken`, `color-taken` and `too-little-margin`. After `unknown-command`, `line-too-long` (over 256 bytes) or `server-full`, the connection closes.
+
+## The model
+    transmitters > amp 1 > span 1 > amp 2 > … > span N > amp N+1 > receivers
+
+The figures are typical ones, and aren't calibrated to any real equipment.
+- The colors are 100 GHz apart, from 191.4 THz. They lose 10 dB before the first amplifier.
+- A span loses 1 dB, plus its bend, plus 0.2 dB/km at color 24 and 0.0001 dB/km more for each color higher. It adds distortion of 0.00002 P³ to a channel that enters with P mW, so too much gain hurts too.
+- An amplifier starts with the gain that makes up for the loss before it. Its noise figure is 5.5 dB. It has 17 dBm for all channels together, and when that runs out they all get less gain.
+- A receiver adds -45 dBm of noise. Noise is measured in 12.5 GHz.
+- A channel's **margin** is its signal-to-noise ratio less 12, 18 or 24 dB, by its rate. Below 0 it's **lost**.
+- A route has a **fault** if it's cut, or if any channel is below its required margin.
+- All traffic moves together, and at once, when the spare is **better**: it loses fewer channels, or on a tie has fewer below their margin, or on a tie again is whole while the main route is cut.
+
+## What's proved, and what's tested
+These are proved of the link's rules, taking the computed margins as given:
+- A channel is accepted exactly when its name and color are free and every channel would have its margin on both routes, once any cuts are spliced. A refusal changes nothing.
+- An amplifier is shut down exactly when the span that it feeds is cut, and light reaches the receivers exactly when no span is cut.
+- On a link with no faults, a cut raises exactly one alarm, for that span. A cut in the main route while it carries the traffic also causes exactly one switch. A route's first broken span is the cut nearest to the transmitters.
+- Traffic leaves the main route exactly when the spare is better, and never for a route that loses more channels. Counting those channels, and ranking routes that both have faults and lose as many, are only tested.
+- Traffic returns exactly when the main route has been free of faults for the whole waiting period. Any fault there starts the wait again, and only time shortens it.
+
+The rest is only tested. The power and noise figures, including an amplifier's limit, are compared with budgets worked by hand, and with a separate model over random rehearsals. Other tests cover parsing, the wording of replies, the event log, reading the clock, and clients that act at once. test/run.stet runs the built server at its largest sizes.
