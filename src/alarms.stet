@@ -10,6 +10,14 @@ pub type Event = raised(Side, Alarm) | cleared(Side, Alarm) | switched(to: Side)
 
 pub fn root_alarm(health: Health) -> Alarm? {
   claim (result is not none) == health.has_fault()
+  claim if health.first_cut is some(span) {
+    result == :fiber_cut(span)
+  } else {
+    result is not some(:fiber_cut(_))
+  }
+
+  // One lost channel is enough, however the others are doing.
+  claim (result == :channels_lost) == (health.first_cut is none and health.lost > 0)
 
   if health.first_cut is some(span) { return :fiber_cut(span) }
   if health.lost > 0 { return :channels_lost }

@@ -14,6 +14,10 @@ pub fn Health.has_fault(self) -> Bool { @first_cut is not none or @short > 0 }
 pub fn Health.is_better_than(self, other: Health) -> Bool {
   claim if result { @lost <= other.lost and other.has_fault() }
   claim if @lost < other.lost or (other.has_fault() and not @has_fault()) { result }
+  claim if @lost == other.lost and @short != other.short { result == (@short < other.short) }
+  claim if @lost == other.lost and @short == other.short {
+    result == (@first_cut is none and other.first_cut is not none)
+  }
 
   (@lost, @short, @first_cut is not none) < (other.lost, other.short, other.first_cut is not none)
 }
@@ -21,6 +25,15 @@ pub fn Health.is_better_than(self, other: Health) -> Bool {
 pub fn assess(route: Route, channels: [Channel]) -> Health {
   claim result.first_cut == route.first_cut()
   claim result.has_fault() == not carries_well(route, channels)
+
+  // The counts are exact, since they decide the switch.
+  claim if optics.trace(route, channels).received is some(received) {
+    result.lost == received.count(reception => reception.margin < 0)
+      and result.short
+        == range_list(0, channels.size).count(i => received[i].margin < channels[i].required_margin)
+  } else {
+    result.lost == channels.size and result.short == channels.size
+  }
 
   received = optics.trace(route, channels).received
     else return Health { first_cut: route.first_cut(), lost: channels.size, short: channels.size }

@@ -154,6 +154,14 @@ test "each route has its own alarm" with scenarios {
   })
 }
 
+test "one lost channel raises channels-lost, though another is only short" with scenarios {
+  with_server(["--main", "80"], () => {
+    expect ask("add medium 24 200g\nadd fast 25 400g\nbend main 1 17") == ["ok", "ok", "ok"]
+    expect ask("alarms") == ["ok 1", "route=main alarm=channels-lost"]
+    expect ask("status")[2] == "route=main first-broken-span=none below-margin=2 lost=1"
+  })
+}
+
 test "clients that make the same cut at once cause one alarm and one switch" with scenarios {
   with_server([], () => {
     replies = simulate(only: [], () => tasks.map_index(3, i => ask_as("client-{i}", "cut main 3")))
