@@ -65,6 +65,15 @@ pub fn Link.work_on(edit self, side: Side, work: Work) fails NotOnRoute {
   claim @channels == old @channels
   claim if fails { identical(self, old self) }
 
+  // The work is done on the route that it names, whatever harm it does, and not on the other.
+  claim succeeds == (old self).route(side).has_place_for(work)
+  claim if succeeds {
+    match side {
+      :main => @main.is_after(work, old @main) and @spare == old @spare
+      :spare => @spare.is_after(work, old @spare) and @main == old @main
+    }
+  }
+
   // On a link with no faults, a cut raises one alarm, for that span. If it takes the main route
   // from the traffic, it also causes one switch.
   spec had_no_fault = not old @protection.main.has_fault() and not old @protection.spare.has_fault()
@@ -101,6 +110,11 @@ pub fn Link.add(edit self, channel: Channel) fails Refusal {
 }
 
 pub fn Link.drop(edit self, name: Str) fails NoSuchChannel {
+  claim succeeds == (old @channels).any(channel => channel.name == name)
+  claim if fails { identical(self, old self) }
+  claim @channels == (old @channels).filter(channel => channel.name != name)
+  claim @main == old @main and @spare == old @spare
+
   index = @channels.find_where(channel => channel.name == name) else fail NoSuchChannel {}
   _ = @channels.remove(index)
   reassess(edit @protection, @main, @spare, @channels)

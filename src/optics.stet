@@ -42,6 +42,11 @@ pub fn trace(route: Route, channels: [Channel]) -> Trace {
     (amp is :shut_down) == (index < route.spans.size and route.spans[index].is_cut)
   }
 
+  // An amplifier gives light exactly when there's no cut in the span that it feeds, or before it.
+  claim every index, amp in result.amps {
+    (amp is :on(_)) == every at, span in route.spans { at > index or not span.is_cut }
+  }
+
   // Light reaches the receivers exactly when no span is cut.
   claim (result.received is none) == route.spans.any(span => span.is_cut)
   claim if result.received is some(received) { received.size == channels.size }

@@ -55,12 +55,38 @@ pub fn Route.parse(text: Str) -> Route? {
 }
 
 pub fn Route.apply(edit self, work: Work) fails NotOnRoute {
+  claim succeeds == (old self).has_place_for(work)
+  claim if succeeds { @is_after(work, old self) } else { self == old self }
+
   match work {
     :cut(span) => @spans[@span_index(span)].is_cut = true
     :splice(span) => @spans[@span_index(span)].is_cut = false
     :bend(span, loss) => @spans[@span_index(span)].bend = loss
     :gain(amp, gain) => @gains[@amp_index(amp)] = gain
   }
+}
+
+pub spec fn Route.has_place_for(self, work: Work) -> Bool {
+  match work {
+    :cut(span) | :splice(span) | :bend(span, _) => 1 <= span <= @spans.size
+    :gain(amp, _) => 1 <= amp <= @spans.size + 1
+  }
+}
+
+// This is `before` with the one setting that `work` names changed, and all else as it was.
+pub spec fn Route.is_after(self, work: Work, before: Route) -> Bool {
+  @spans.size == before.spans.size
+    and every index, span in before.spans {
+      @spans[index] == match work {
+        :cut(number) if number == index + 1 => Span { ..span, is_cut: true }
+        :splice(number) if number == index + 1 => Span { ..span, is_cut: false }
+        :bend(number, bend) if number == index + 1 => Span { ..span, bend }
+        else => span
+      }
+    }
+    and every index, gain in before.gains {
+      @gains[index] == if work is :gain(amp, setting) and amp == index + 1 { setting } else { gain }
+    }
 }
 
 // The number of the cut span that's nearest to the transmitters.
@@ -79,6 +105,10 @@ pub fn Route.first_cut(self) -> Int? {
 pub fn Route.spliced(self) -> Route {
   claim result.spans.all(span => not span.is_cut)
   claim if @spans.all(span => not span.is_cut) { result == self }
+  claim result.gains == @gains
+  claim every index, span in @spans {
+    result.spans[index].km == span.km and result.spans[index].bend == span.bend
+  }
 
   Route { ..self, spans: @spans.map(span => Span { ..span, is_cut: false }) }
 }
