@@ -9,6 +9,17 @@ pub data Shortfall { channel: Name, side: Side, margin: Db, required: Db }
 
 pub type Refusal = name_taken | color_taken(by: Name) | too_little_margin(Shortfall)
 
+// It gives the figures of a channel that's below its margin on the route, and no older one is.
+pub spec fn Shortfall.is_oldest(self, route: Route, channels: [Channel]) -> Bool {
+  optics.trace(route, channels).received is some(received) and any index, channel in channels {
+    @channel == channel.name
+      and @margin == received[index].margin
+      and @required == channel.required_margin
+      and @margin < @required
+      and every older in 0..index { received[older].margin >= channels[older].required_margin }
+  }
+}
+
 // Returns the channels with the new one last. A cut route is judged as it will be once it's
 // spliced, or a channel that was added during a repair could keep traffic from ever going back.
 pub fn admit(main: Route, spare: Route, channels: [Channel], new: Channel) -> List<Channel>
@@ -18,6 +29,20 @@ pub fn admit(main: Route, spare: Route, channels: [Channel], new: Channel) -> Li
     == (channels.all(other => other.name != new.name and other.color != new.color)
       and carries_well(main.spliced(), channels + [new])
       and carries_well(spare.spliced(), channels + [new]))
+
+  // A refusal gives the first reason that's true: the name, the color, the main route, the spare.
+  claim (fails :name_taken) == channels.any(other => other.name == new.name)
+  claim if fails :color_taken(holder) {
+    channels.any(other => other.color == new.color and other.name == holder)
+  }
+
+  claim if fails :too_little_margin(shortfall) {
+    channels.all(other => other.color != new.color) and match shortfall.side {
+      :main => shortfall.is_oldest(main.spliced(), channels + [new])
+      :spare => shortfall.is_oldest(spare.spliced(), channels + [new])
+        and carries_well(main.spliced(), channels + [new])
+    }
+  }
 
   if channels.any(other => other.name == new.name) { fail Refusal.name_taken }
   if channels.first_where(other => other.color == new.color) is some(holder) {
@@ -32,6 +57,11 @@ pub fn admit(main: Route, spare: Route, channels: [Channel], new: Channel) -> Li
 
 fn check_margins(side: Side, route: Route, channels: [Channel]) fails Refusal {
   claim succeeds == carries_well(route, channels)
+  claim if fails refusal {
+    refusal is :too_little_margin(shortfall)
+      and shortfall.side == side
+      and shortfall.is_oldest(route, channels)
+  }
 
   received = optics.trace(route, channels).received else panic("the route has been spliced")
   for index, channel in channels {

@@ -1,4 +1,5 @@
 import ./channel { Color, RequiredMargin }
+import ./route { Work }
 
 fn fast(color: Color, required_margin: RequiredMargin = 3) -> Channel {
   Channel { name: "c{color}", color, rate: :gigabits_400, required_margin }
@@ -39,4 +40,23 @@ test "a cut route is judged as it will be once it's spliced" {
   })
 
   expect admit(four_spans(), spare, [], fast(24, 0)) == [fast(24, 0)]
+}
+
+test "a cut doesn't hide a bend or a gain from admission" {
+  var main = four_spans()
+  main.apply(:cut(2))
+  main.apply(each(Work.bend(2, 10), :gain(2, 7)))
+  expect admit(main, four_spans(), [], fast(24)) fails :too_little_margin(Shortfall {
+    side: :main,
+    ..,
+  })
+}
+
+// The oldest has neither the lowest color, nor the first name, nor the largest shortfall.
+test "of several channels that would fall short, the oldest on the main route is named" {
+  channels = [strong(25), strong(26), fast(24, 5.9), fast(23, 6.1)]
+  expect admit(four_spans(), four_spans(), channels[..3], channels[3]) == channels[..]
+  expect admit(four_spans(), four_spans(), channels, strong(27)) fails :too_little_margin(
+    Shortfall { channel: "c24", side: :main, .. }
+  )
 }

@@ -99,6 +99,12 @@ pub fn Link.add(edit self, channel: Channel) fails Refusal {
   claim if succeeds { @channels == old @channels + [channel] }
   claim @main == old @main and @spare == old @spare
 
+  // A channel that there's room for is never refused.
+  claim succeeds
+    == ((old @channels).all(other => other.name != channel.name and other.color != channel.color)
+      and carries_well(@main.spliced(), old @channels + [channel])
+      and carries_well(@spare.spliced(), old @channels + [channel]))
+
   // Adding a channel leaves none below its margin, on any route that light gets through.
   claim if succeeds and @main.spans.all(span => not span.is_cut) { carries_well(@main, @channels) }
   claim if succeeds and @spare.spans.all(span => not span.is_cut) {
