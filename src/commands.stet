@@ -6,6 +6,18 @@ import ./state { State }
 
 // Returns the reply, without its last newline.
 pub fn run(edit state: State, request: Request) -> Text {
+  // No command counts as waiting. One that leaves a fault on the main route starts the wait again.
+  spec before = old state.link.protection
+  claim state.uptime == old state.uptime and state.started == old state.started
+  claim state.link.protection.waiting_period == before.waiting_period
+  claim state.link.protection.wait_left
+    == if state.link.protection.main.has_fault() { before.waiting_period } else { before.wait_left }
+
+  // So however the main route is repaired, that doesn't itself bring the traffic back.
+  claim if before.active is :spare and before.waiting_period > 0s {
+    state.link.protection.active is :spare
+  }
+
   match request {
     :add(channel) => {
       state.change_link(link => link.add(channel)) catch refusal {

@@ -129,6 +129,7 @@ pub fn Link.drop(edit self, name: Str) fails NoSuchChannel {
 pub fn Link.pass_time(edit self, elapsed: Duration) {
   require elapsed >= 0s
 
+  claim @main == old @main and @spare == old @spare and @channels == old @channels
   claim @protection.wait_left >= old @protection.wait_left - elapsed
 
   // Traffic does return, once the main route has been good for long enough.

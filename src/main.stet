@@ -3,11 +3,17 @@ import cli
 import net
 import tasks
 import server/listener
+import ./commands
 import ./link { Link }
 import ./protection { WaitingPeriod }
 import ./route { Route }
 import ./state { Shared }
 import ./talk
+
+// The link only changes by a command or by the clock, and only when a request is answered.
+claim never uses state.State.change_link except [commands.run, state.State.catch_up]
+claim never uses commands.run except [talk.answer]
+claim never uses state.State.catch_up except [talk.answer]
 
 // Plays a main and a spare optical route, for rehearsing maintenance.
 data Options is cli.Cli {

@@ -58,6 +58,9 @@ pub fn Protection.pass_time(edit self, elapsed: Duration) {
 
 // How soon traffic will return if nothing else happens, or none if it isn't waiting to.
 pub fn Protection.returns_in(self) -> Duration? {
+  claim (result is not none) == (@active is :spare and not @main.has_fault())
+  claim if result is some(wait) { wait == @wait_left and wait > 0s }
+
   if @active is :spare and not @main.has_fault() { @wait_left } else { none }
 }
 

@@ -14,11 +14,12 @@ pub data LogEntry { number: Int, at: Duration, event: Event }
 // Other modules can only change the link through `change_link`, so no event misses the log.
 pub type State {
   pub readonly link: Link,
-  started: MonotonicTime,
-  uptime: Duration = 0s,
+  pub readonly started: MonotonicTime,
+  pub readonly uptime: Duration = 0s,
   log: Queue<LogEntry> = Queue(),
   last_number: Int = 0,
 }
+  claim @uptime >= 0s
 
 fn State.visit_tables(edit self, edit visitor: Visitor) { @log.visit(edit visitor) }
 
@@ -31,6 +32,26 @@ pub fn State.new(take link: Link, started: MonotonicTime) -> State { State { lin
 // Nobody can see the link between commands, so it needs no timer. Each command calls this first,
 // and a wait that ran out meanwhile ends before the command takes effect.
 pub fn State.catch_up(edit self, now: MonotonicTime) {
+  claim @uptime == now - @started and @started == old @started
+  claim @link.main == old @link.main and @link.spare == old @link.spare
+  claim @link.channels == old @link.channels
+
+  // The wait loses exactly the time since the last call, unless the main route has a fault.
+  spec before = old @link.protection
+  spec elapsed = now - old @started - old @uptime
+  claim @link.protection.wait_left
+    == if before.main.has_fault() {
+      before.waiting_period
+    } else {
+      max(before.wait_left - elapsed, 0s)
+    }
+
+  // Traffic returns exactly when that time covers the rest of the wait, and time alone never moves
+  // it away.
+  spec is_due =
+    before.active is :spare and not before.main.has_fault() and elapsed >= before.wait_left
+  claim @link.protection.active == if is_due { :main } else { before.active }
+
   uptime = now - @started
 
   // Stop at the end of the wait, so that the return is logged with the time that it was due.
@@ -39,6 +60,8 @@ pub fn State.catch_up(edit self, now: MonotonicTime) {
 }
 
 fn State.pass_time(edit self, elapsed: Duration) {
+  require elapsed >= 0s
+
   @uptime += elapsed
   @change_link(link => link.pass_time(elapsed))
 }

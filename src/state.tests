@@ -26,6 +26,18 @@ test "a return that nobody watched is logged when it was due, before the next fa
   ]
 }
 
+test "the wait is the same however often the link is looked at" {
+  var state = new_state()
+  state.work_at(1m, :main, :cut(1))
+  state.work_at(10m, :main, :splice(1))
+  for second in 0..each(0, 1, 300) { state.catch_up(start + 10m + second * 1s + 1us) }
+
+  state.catch_up(start + 15m - 1us)
+  expect state.link.protection.returns_in() == 1us
+  state.catch_up(start + 15m)
+  expect state.link.protection.active is :main
+}
+
 test "the log keeps the latest thousand events" {
   var state = new_state()
   for _ in 0..501 {

@@ -4,8 +4,8 @@ import shared_state
 import tasks
 import server/listener
 import ./commands
-import ./protocol
-import ./state { Shared }
+import ./protocol { Request }
+import ./state { Shared, State }
 
 const max_line_size = 256
 
@@ -34,13 +34,18 @@ pub fn handle_connection(edit connection: listener.Connection) {
       continue
     }
 
-    reply = shared_state.change(Shared, (state, _) => {
-      state.catch_up(Clock.monotonic())
-      commands.run(edit state, request)
-    })
-
+    reply = shared_state.change(Shared, (state, _) => answer(edit state, request))
     connection.send("{reply}\n")
   }
+}
+
+// Brings the link up to the present, and then carries out the request.
+pub fn answer(edit state: State, request: Request) -> Text {
+  claim before State.catch_up(_, now) { last Clock.monotonic returned now }
+  claim before commands.run(_, _) { State.catch_up returned _ }
+
+  state.catch_up(Clock.monotonic())
+  commands.run(edit state, request)
 }
 
 // The listener calls this whenever a connection ends, unless handle_connection returned normally.
