@@ -27,10 +27,39 @@ pub fn root_alarm(health: Health) -> Alarm? {
 
 // What a change has caused, with the alarms before the switch that they explain.
 pub fn events_between(before: Protection, after: Protection) -> List<Event> {
+  claim every event: Event {
+    result.count(each => each == event) == if has_happened(event, before, after) { 1 } else { 0 }
+  }
+
   var events =
     alarm_events(:main, before.main, after.main) + alarm_events(:spare, before.spare, after.spare)
   if after.active != before.active { events.push(:switched(after.active)) }
   events
+}
+
+spec fn has_happened(event: Event, before: Protection, after: Protection) -> Bool {
+  match event {
+    :raised(side, alarm) => alarm_on(side, before) != alarm and alarm_on(side, after) == alarm
+    :cleared(side, alarm) => alarm_on(side, before) == alarm and alarm_on(side, after) != alarm
+    :switched(side) => before.active != side and after.active == side
+  }
+}
+
+spec fn alarm_on(side: Side, protection: Protection) -> Alarm? {
+  root_alarm(if side is :main { protection.main } else { protection.spare })
+}
+
+// What a cut has to cause, whatever was wrong before. At or beyond an earlier cut, that's nothing.
+// Otherwise its one alarm replaces any that the route had, and it moves the main route's traffic
+// unless the spare is cut too.
+pub spec fn events_of_cut(before: Protection, side: Side, span: Int) -> [Event] {
+  standing = alarm_on(side, before)
+  if standing is some(:fiber_cut(earlier)) and earlier <= span { return [] }
+
+  cleared: [Event] = if standing is some(alarm) { [:cleared(side, alarm)] } else { [] }
+  moves_traffic = side is :main and before.active is :main and before.spare.first_cut is none
+  switched: [Event] = if moves_traffic { [:switched(:spare)] } else { [] }
+  cleared + [Event.raised(side, :fiber_cut(span))] + switched
 }
 
 fn alarm_events(side: Side, before: Health, after: Health) -> List<Event> {

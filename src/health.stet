@@ -22,9 +22,15 @@ pub fn Health.is_better_than(self, other: Health) -> Bool {
   (@lost, @short, @first_cut is not none) < (other.lost, other.short, other.first_cut is not none)
 }
 
+// It counts no more channels than there are, and if the route is cut, all of them.
+pub spec fn Health.fits(self, channel_count: Int) -> Bool {
+  @short <= channel_count and if @first_cut is not none { @lost == channel_count }
+}
+
 pub fn assess(route: Route, channels: [Channel]) -> Health {
   claim result.first_cut == route.first_cut()
   claim result.has_fault() == not carries_well(route, channels)
+  claim result.fits(channels.size)
 
   // The counts are exact, since they decide the switch.
   claim if optics.trace(route, channels).received is some(received) {

@@ -1,6 +1,6 @@
 // The link between the two sites. Nothing here waits or reads a clock.
 import ./admission { Refusal }
-import ./alarms { events_between }
+import ./alarms { events_between, events_of_cut }
 import ./channel { Channel }
 import ./health { Health, assess }
 import ./optics { carries_well }
@@ -20,6 +20,7 @@ pub type Link {
   claim @protection.spare.has_fault() == not carries_well(@spare, @channels)
   claim @protection.main.first_cut == @main.first_cut()
   claim @protection.spare.first_cut == @spare.first_cut()
+  claim @protection.main.fits(@channels.size) and @protection.spare.fits(@channels.size)
 
   // Traffic only returns to a main route that gives every channel its margin, after the wait.
   claim every method {
@@ -84,6 +85,11 @@ pub fn Link.work_on(edit self, side: Side, work: Work) fails NotOnRoute {
       } else {
         [:raised(side, :fiber_cut(span))]
       }
+  }
+
+  // Nor does it raise more than one on a link that already has faults.
+  claim if succeeds and work is :cut(span) {
+    events_between(old @protection, @protection) == events_of_cut(old @protection, side, span)
   }
 
   match side {

@@ -145,6 +145,23 @@ test "a cut raises one alarm and one switch, however many channels it darkens" w
   })
 }
 
+test "a cut replaces the alarm that its route already has" with scenarios {
+  (damage, alarm) = each(
+    ("bend spare 1 2", "low-margin"),
+    ("bend spare 1 20", "channels-lost"),
+    ("cut spare 3", "fiber-cut span=3"),
+  )
+  with_server([], () => {
+    expect ask("add cards 24 400g\n{damage}\ncut spare 2") == ["ok", "ok", "ok"]
+    expect ask("alarms") == ["ok 1", "route=spare alarm=fiber-cut span=2"]
+    expect events_after(0) == [
+      "raised route=spare alarm={alarm}",
+      "cleared route=spare alarm={alarm}",
+      "raised route=spare alarm=fiber-cut span=2",
+    ]
+  })
+}
+
 test "each route has its own alarm" with scenarios {
   with_server([], () => {
     expect ask("add cards 24 400g\nbend main 1 5\nbend spare 1 20") == ["ok", "ok", "ok"]

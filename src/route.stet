@@ -57,6 +57,9 @@ pub fn Route.parse(text: Str) -> Route? {
 pub fn Route.apply(edit self, work: Work) fails NotOnRoute {
   claim succeeds == (old self).has_place_for(work)
   claim if succeeds { @is_after(work, old self) } else { self == old self }
+  claim if succeeds and work is :cut(span) {
+    @first_cut() == min((old self).first_cut() else span, span)
+  }
 
   match work {
     :cut(span) => @spans[@span_index(span)].is_cut = true
