@@ -1,5 +1,6 @@
 // Carries out a request, and words its reply.
 import ./admission { Refusal, Shortfall }
+import ./alarms { events_between, events_of_cut }
 import ./protocol { Request, Verb }
 import ./reports
 import ./state { State }
@@ -16,6 +17,13 @@ pub fn run(edit state: State, request: Request) -> Text {
   // So however the main route is repaired, that doesn't itself bring the traffic back.
   claim if before.active is :spare and before.waiting_period > 0s {
     state.link.protection.active is :spare
+  }
+
+  // The log gets all that the command caused, and nothing else.
+  claim state.logged == old state.logged + events_between(before, state.link.protection)
+  claim if request is :work(side, :cut(span))
+      and 1 <= span <= (old state.link).route(side).spans.size {
+    result == "ok" and state.logged == old state.logged + events_of_cut(before, side, span)
   }
 
   match request {

@@ -18,8 +18,12 @@ pub type State {
   pub readonly uptime: Duration = 0s,
   log: Queue<LogEntry> = Queue(),
   last_number: Int = 0,
+
+  // Every event that was ever put in the log, including those that it has since dropped.
+  pub readonly logged: ProofOnly<List<Event>> = proof_only([]),
 }
   claim @uptime >= 0s
+  claim @last_number == @logged.size
 
 fn State.visit_tables(edit self, edit visitor: Visitor) { @log.visit(edit visitor) }
 
@@ -52,6 +56,10 @@ pub fn State.catch_up(edit self, now: MonotonicTime) {
     before.active is :spare and not before.main.has_fault() and elapsed >= before.wait_left
   claim @link.protection.active == if is_due { :main } else { before.active }
 
+  // The return is all that's logged, and it has the time that it was due.
+  claim @logged == if is_due { old @logged + [Event.switched(:main)] } else { old @logged }
+  claim before State.record(state, _) { state.uptime == old @uptime + before.wait_left }
+
   uptime = now - @started
 
   // Stop at the end of the wait, so that the return is logged with the time that it was due.
@@ -69,11 +77,25 @@ fn State.pass_time(edit self, elapsed: Duration) {
 pub fn State.change_link<E>(edit self, change: fn(edit Link) fails E) fails E {
   before = @link.protection
   change(edit @link)
-  for event in alarms.events_between(before, @link.protection) {
-    @last_number += 1
-    @log.push_back(LogEntry { number: @last_number, at: @uptime, event })
-    if @log.size() > max_log_size { _ = @log.pop_front() }
+  for event in alarms.events_between(before, @link.protection) { @record(event) }
+}
+
+fn State.record(edit self, event: Event) {
+  claim @logged == old @logged + [event]
+  claim store.calls.size == 1
+  claim before store(_, entry) {
+    entry.event == event and entry.number == (old @logged).size + 1 and entry.at == old @uptime
   }
+
+  @last_number += 1
+  @logged = proof_only(@logged + [event])
+  store(edit @log, LogEntry { number: @last_number, at: @uptime, event })
+}
+
+// The proofs stop at this call, since a Queue makes no claims about what it holds.
+fn store(edit log: Queue<LogEntry>, entry: LogEntry) {
+  log.push_back(entry)
+  if log.size() > max_log_size { _ = log.pop_front() }
 }
 
 pub fn State.log_after(self, number: Int) -> List<LogEntry> {
