@@ -74,12 +74,17 @@ pub fn receivers(link: Link, side: Side) -> List<Text> {
 }
 
 fn describe_traffic(health: Health) -> Str {
+  claim (result == "good") == not health.has_fault()
+  claim (result == "degraded") == (root_alarm(health) == :low_margin)
+
   if health.first_cut is not none or health.lost > 0 { return "lost" }
   if health.short > 0 { "degraded" } else { "good" }
 }
 
 // This rounds up, so that a wait is never shown as over before it is.
 fn seconds(duration: Duration) -> Text {
+  claim if duration > 0s { result != "0.000" }
+
   ms = duration.round_up(1ms).ms()
   "{ms / 1000}.{(ms % 1000).zero_pad(3)}"
 }
