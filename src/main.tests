@@ -1,6 +1,6 @@
 // These tests run the real main on a simulated network and clock.
 import tasks
-import server/scenarios { checkpoint, move_clock, send_sigterm, wait, write_bytes }
+import server/scenarios { checkpoint, close, move_clock, send_sigterm, wait, write_bytes }
 
 fn with_server(flags: [Str], scenario: fn()) {
   scenarios.run(main, settings: ["--listen", "127.0.0.1:8090"] + flags, scenario)
@@ -202,6 +202,49 @@ test "a line that isn't a command closes the connection" with scenarios {
 
     long = write_bytes("b", "cut {" ".repeat(256)}main 1\n", 1s)
     expect long.bytes() == "err line-too-long\n" and long.is_closed()
+  })
+}
+
+test "a line may have 256 bytes, and no more" with scenarios {
+  ending = each("\n", "\r\n")
+  with_server([], () => {
+    expect write_bytes("a", "alarms".pad_end(256) + ending, 1s).bytes() == "ok 0\n"
+    expect write_bytes("a", "alarms".pad_end(257) + ending, 1s).bytes() == "err line-too-long\n"
+  })
+}
+
+// Listens in silence. The connection has to be open just before `limit`, and closed just after.
+fn expect_close_after(client: Str, limit: Duration) {
+  expect not write_bytes(client, "", limit - 1s).is_closed()
+  last_words = write_bytes(client, "", 2s)
+  expect last_words.is_closed() and last_words.bytes().is_empty()
+}
+
+test "a connection closes an hour after its last command" with scenarios {
+  with_server([], () => {
+    expect ask("alarms") == ["ok 0"]
+    wait(40m)
+    expect ask("alarms") == ["ok 0"]
+    expect_close_after("operator", 1h)
+  })
+}
+
+test "a connection closes after a minute partway through a line" with scenarios {
+  (sent, reply) = each(("cut main 1", ""), ("alarms\ncut main 1", "ok 0\n"))
+  with_server([], () => {
+    expect write_bytes("slow", sent, 100ms).bytes() == reply
+    expect_close_after("slow", 1m)
+    expect ask("alarms") == ["ok 0"]
+  })
+}
+
+// The client may have been about to cut span 12.
+test "a command isn't carried out if its client leaves before the end of the line" with scenarios {
+  with_server([], () => {
+    _ = write_bytes("gone", "cut main 1", 1s)
+    close("gone")
+    wait(1s)
+    expect ask("alarms") == ["ok 0"]
   })
 }
 
