@@ -1,0 +1,206 @@
+// Runs random rehearsals through the commands, and on a model that's written from README.md and
+// NOTES.md. The model shares no code with them: it tracks noise as a ratio, and the wait as the
+// time of the last fault.
+import random
+import ./channel { Channel, Rate }
+import ./link { Link }
+import ./optics
+import ./route { Route, Side }
+import ./units { Db }
+
+const waiting_period = 5m
+const start = MonotonicTime.distant_past()
+
+data ModelRoute { km: List<Int>, bends: List<F64>, cuts: List<Bool>, gains: List<F64> }
+
+fn ModelRoute.new(km: List<Int>) -> ModelRoute {
+  var gains: List<F64> = [10.0]
+  for length in km { gains.push(0.2 * F64(length) + 1.0) }
+  ModelRoute { km, bends: km.map(_ => 0.0), cuts: km.map(_ => false), gains }
+}
+
+fn ratio(db: F64) -> F64 { (db * F64(10).ln() / 10.0).exp() }
+
+fn rounded_down(db: F64) -> Db { Db.from_float(db, :floor) else panic("it's finite") }
+
+// Each channel's margin, as if nothing were cut.
+fn ModelRoute.margins(self, channels: [Channel]) -> List<F64> {
+  count = channels.size
+  var power = channels.map(channel => ratio(F64(channel.power) - 10.0))
+  var noise_share = List.filled(count, 0.0)
+  for stage, setting in @gains {
+    var total = 0.0
+    for i in 0..count {
+      photon = 6.62607015e-34 * (191.3e12 + 100e9 * F64(channels[i].color))
+      noise_share[i] += ratio(5.5) * photon * 12.5e9 * 1000.0 / power[i]
+      total += power[i] * (1.0 + noise_share[i])
+    }
+
+    for i in 0..count {
+      power[i] *= min(ratio(setting), ratio(17.0) / total)
+      km = F64(@km.get(stage) else continue)
+      noise_share[i] += 2e-5 * power[i] * power[i]
+      power[i] /= ratio(km * (0.2 + 0.0001 * F64(channels[i].color - 24)) + 1.0 + @bends[stage])
+    }
+  }
+
+  List.filled_by(count, i => {
+    threshold = [12.0, 18.0, 24.0][Int(channels[i].rate)]
+    -10.0 * (noise_share[i] + ratio(-45.0) / power[i]).log10() - threshold
+  })
+}
+
+fn ModelRoute.count_short(self, channels: [Channel]) -> Int {
+  var short = 0
+  for i, margin in @margins(channels) {
+    if margin < F64(channels[i].required_margin) { short += 1 }
+  }
+
+  short
+}
+
+// The lost channels, the short ones, and whether it's cut.
+fn ModelRoute.trouble(self, channels: [Channel]) -> (Int, Int, Bool) {
+  if @cuts.has(true) { return (channels.size, channels.size, true) }
+  (@margins(channels).count(margin => margin < 0.0), @count_short(channels), false)
+}
+
+data Model {
+  routes: [ModelRoute; 2],
+  channels: List<Channel> = [],
+  is_on_spare: Bool = false,
+  now: Duration = 0s,
+  last_fault: Duration = 0s,
+}
+
+fn Model.main_has_fault(self) -> Bool { @routes[0].trouble(@channels) != (0, 0, false) }
+
+fn Model.settle(edit self) {
+  if @main_has_fault() {
+    @last_fault = @now
+    if @routes[1].trouble(@channels) < @routes[0].trouble(@channels) { @is_on_spare = true }
+  } else if @now - @last_fault >= waiting_period {
+    @is_on_spare = false
+  }
+}
+
+// Returns the reply.
+fn Model.add(edit self, new: Channel) -> Text {
+  if @channels.any(other => other.name == new.name) { return "err name-taken" }
+  for other in @channels {
+    if other.color == new.color { return "err color-taken channel={other.name}" }
+  }
+
+  proposed = @channels + [new]
+  for side in Side.all {
+    for i, margin in @routes[Int(side)].margins(proposed) {
+      if margin < F64(proposed[i].required_margin) {
+        return "err too-little-margin channel={proposed[i].name} route={side}"
+          + " margin={rounded_down(margin)} required={proposed[i].required_margin}"
+      }
+    }
+  }
+
+  @channels.push(new)
+  "ok"
+}
+
+data Step { command: Text, reply: Text = "ok" }
+
+// Takes one random step. Repairs are likelier than damage, so that waits often finish.
+fn Model.take_step(edit self, edit rng: random.Rng) -> Step {
+  side = Side.all[rng.below(2)]
+  edit plain = @routes[Int(side)]
+  index = rng.below(plain.km.size)
+  match rng.below(13) {
+    0..=2 => {
+      new = Channel {
+        name: "c{rng.below(12)}",
+        color: 1 + 4 * rng.below(12),
+        rate: Rate.all[rng.below(3)],
+        required_margin: channel.RequiredMargin(rng.below(6)),
+        power: channel.LaunchPower(rng.below(16)),
+      }
+
+      command = "add {new.name} {new.color} {rate_label(new)} {new.required_margin} {new.power}"
+      Step { command, reply: @add(new) }
+    }
+    3 => {
+      name = rng.choice(@channels)?.name
+        else return Step { command: "drop c0", reply: "err no-such-channel" }
+      @channels.retain(channel => channel.name != name)
+      Step { command: "drop {name}" }
+    }
+    4 => {
+      plain.cuts[index] = rng.below(2) == 0
+      verb = if plain.cuts[index] { "cut" } else { "splice" }
+      Step { command: "{verb} {side} {index + 1}" }
+    }
+    5 => {
+      plain.bends[index] = F64(rng.below(15))
+      Step { command: "bend {side} {index + 1} {plain.bends[index]}" }
+    }
+    6 => {
+      amp = rng.below(plain.gains.size)
+      plain.gains[amp] = F64(10 + rng.below(14))
+      Step { command: "gain {side} {amp + 1} {plain.gains[amp]}" }
+    }
+    7 | 8 => {
+      plain.bends[index] = 0.0
+      Step { command: "bend {side} {index + 1} 0" }
+    }
+    9 => {
+      cut = plain.cuts.find(true) else index
+      plain.cuts[cut] = false
+      Step { command: "splice {side} {cut + 1}" }
+    }
+    10 => match rng.below(3) {
+      0 => Step { command: "cut {side} {plain.km.size + 1}", reply: "err no-such-span" }
+      1 => Step { command: "gain {side} {plain.km.size + 2} 0", reply: "err no-such-amp" }
+      else => Step { command: "drop c", reply: "err no-such-channel" }
+    }
+    else => {
+      @now += [1s - 1us, 1s, 150s, 299s, 300s - 1us, 300s][rng.below(6)]
+
+      // This changes nothing, so only time passes.
+      Step { command: "events 1000000", reply: "ok 0" }
+    }
+  }
+}
+
+fn rate_label(channel: Channel) -> Str { ["100g", "200g", "400g"][Int(channel.rate)] }
+
+fn ask(edit state: State, command: Str) -> Text { run(edit state, protocol.parse(command)) }
+
+fn compare_link(link: Link, model: Model) {
+  expect link.channels == model.channels
+  expect (link.protection.active is :spare) == model.is_on_spare
+
+  for side in Side.all {
+    plain = model.routes[Int(side)]
+    health = link.health(side)
+    expect (health.lost, health.short, health.first_cut is not none)
+      == plain.trouble(model.channels)
+    expect health.first_cut == plain.cuts.find(true).map(index => index + 1)
+
+    // A reported margin is the true one, rounded down to a hundredth.
+    received = optics.trace(link.route(side), link.channels).received else continue
+    for i, margin in plain.margins(model.channels) {
+      expect -1e-9 <= margin - F64(received[i].margin) < 0.01 + 1e-9
+    }
+  }
+}
+
+test "the server agrees with the model through any rehearsal" (seed: u64) {
+  var rng = random.new(seed)
+  var state =
+    State.new(Link.new(Route.new([80, 70]), Route.new([90, 60, 95]), waiting_period), start)
+  var model = Model { routes: [ModelRoute.new([80, 70]), ModelRoute.new([90, 60, 95])] }
+  for _ in 0..150 {
+    step = model.take_step(edit rng)
+    model.settle()
+    state.catch_up(start + model.now)
+    expect ask(edit state, step.command) == step.reply
+    compare_link(state.link, model)
+  }
+}
