@@ -5,10 +5,10 @@ import random
 import ./channel { Channel, Rate }
 import ./link { Link }
 import ./optics
+import ./protection { WaitingPeriod }
 import ./route { Route, Side }
 import ./units { Db }
 
-const waiting_period = 5m
 const start = MonotonicTime.distant_past()
 
 data ModelRoute { km: List<Int>, bends: List<F64>, cuts: List<Bool>, gains: List<F64> }
@@ -65,23 +65,72 @@ fn ModelRoute.trouble(self, channels: [Channel]) -> (Int, Int, Bool) {
   (@margins(channels).count(margin => margin < 0.0), @count_short(channels), false)
 }
 
+fn ModelRoute.alarm(self, channels: [Channel]) -> Text? {
+  if @cuts.find(true) is some(index) { return "fiber-cut span={index + 1}" }
+  if @margins(channels).any(margin => margin < 0.0) { return "channels-lost" }
+  if @count_short(channels) > 0 { "low-margin" } else { none }
+}
+
 data Model {
   routes: [ModelRoute; 2],
+  waiting_period: Duration,
   channels: List<Channel> = [],
   is_on_spare: Bool = false,
   now: Duration = 0s,
   last_fault: Duration = 0s,
+  alarms: [Text?; 2] = [none, none],  // each route's line in the reply to `alarms`
+  events: List<Text> = [],
 }
 
 fn Model.main_has_fault(self) -> Bool { @routes[0].trouble(@channels) != (0, 0, false) }
 
+fn shown_seconds(time: Duration) -> Text {
+  (F64((time.micros() + 999) / 1000) / 1000.0).to_fixed(3)
+}
+
+fn Model.log(edit self, at: Duration, event: Str) {
+  @events.push("number={@events.size + 1} at={shown_seconds(at)} event={event}")
+}
+
 fn Model.settle(edit self) {
+  for side in Side.all {
+    alarm = @routes[Int(side)].alarm(@channels).map(kind => "route={side} alarm={kind}")
+    previous = replace(edit @alarms[Int(side)], alarm)
+    if previous == alarm { continue }
+    if previous is some(line) { @log(@now, "cleared {line}") }
+    if alarm is some(line) { @log(@now, "raised {line}") }
+  }
+
   if @main_has_fault() {
     @last_fault = @now
-    if @routes[1].trouble(@channels) < @routes[0].trouble(@channels) { @is_on_spare = true }
-  } else if @now - @last_fault >= waiting_period {
+    if not @is_on_spare and @routes[1].trouble(@channels) < @routes[0].trouble(@channels) {
+      @is_on_spare = true
+      @log(@now, "switched route=spare")
+    }
+  } else if @is_on_spare and @now - @last_fault >= @waiting_period {
     @is_on_spare = false
+    @log(@last_fault + @waiting_period, "switched route=main")
   }
+}
+
+fn Model.status(self) -> List<Text> {
+  active = if @is_on_spare { Side.spare } else { Side.main }
+  traffic = match @routes[Int(active)].trouble(@channels) {
+    (0, 0, false) => "good"
+    (0, _, false) => "degraded"
+    else => "lost"
+  }
+
+  is_waiting = @is_on_spare and not @main_has_fault()
+  returns_in = if is_waiting { shown_seconds(@last_fault + @waiting_period - @now) } else { "none" }
+  var lines: List<Text> = ["active={active} traffic={traffic} returns-in={returns_in}"]
+  for side in Side.all {
+    (lost, short, _) = @routes[Int(side)].trouble(@channels)
+    broken = @routes[Int(side)].cuts.find(true).map(index => "{index + 1}") else "none"
+    lines.push("route={side} first-broken-span={broken} below-margin={short} lost={lost}")
+  }
+
+  lines
 }
 
 // Returns the reply.
@@ -172,6 +221,13 @@ fn rate_label(channel: Channel) -> Str { ["100g", "200g", "400g"][Int(channel.ra
 
 fn ask(edit state: State, command: Str) -> Text { run(edit state, protocol.parse(command)) }
 
+// The lines of a listing, after the one that counts them.
+fn list(edit state: State, command: Str) -> List<Text> {
+  lines = ask(edit state, command).lines().map(line => "{line}")
+  expect lines[0] == "ok {lines.size - 1}"
+  lines[1..]
+}
+
 fn compare_link(link: Link, model: Model) {
   expect link.channels == model.channels
   expect (link.protection.active is :spare) == model.is_on_spare
@@ -191,16 +247,59 @@ fn compare_link(link: Link, model: Model) {
   }
 }
 
-test "the server agrees with the model through any rehearsal" (seed: u64) {
-  var rng = random.new(seed)
+// Returns every reply to a step, every status and every event.
+fn rehearse(seed: u64, waiting_period: WaitingPeriod) -> List<Text> {
+  var rng = random.new(seed), transcript = List<Text>()
   var state =
     State.new(Link.new(Route.new([80, 70]), Route.new([90, 60, 95]), waiting_period), start)
-  var model = Model { routes: [ModelRoute.new([80, 70]), ModelRoute.new([90, 60, 95])] }
+  var model = Model {
+    routes: [ModelRoute.new([80, 70]), ModelRoute.new([90, 60, 95])],
+    waiting_period,
+  }
+
   for _ in 0..150 {
+    seen = model.events.size
     step = model.take_step(edit rng)
     model.settle()
     state.catch_up(start + model.now)
     expect ask(edit state, step.command) == step.reply
     compare_link(state.link, model)
+
+    expect list(edit state, "status") == model.status()
+    expect list(edit state, "alarms") == model.alarms.filter_map(alarm => alarm)
+    expect list(edit state, "events {seen}") == model.events[seen..]
+    transcript += [step.reply, model.status()[0]]
+  }
+
+  expect list(edit state, "events") == model.events
+  transcript + model.events
+}
+
+test "the server agrees with the model through any rehearsal" (seed: u64) { _ = rehearse(seed, 5m) }
+
+test "it also agrees when there's no waiting period" (seed: u64) { _ = rehearse(seed, 0s) }
+
+test "a few rehearsals reach every refusal, alarm and switch" {
+  transcript = List.filled_by(10, seed => rehearse(u64(seed), 5m).join("\n")).join("\n")
+  for words in [
+    "name-taken",
+    "color-taken",
+    "route=main margin=",
+    "route=spare margin=",
+    "no-such-span",
+    "no-such-amp",
+    "no-such-channel",
+    "traffic=degraded",
+    "traffic=lost",
+    "returns-in=0.001",
+  ] {
+    expect transcript.contains(words)
+  }
+
+  for side in Side.all {
+    expect transcript.contains("switched route={side}")
+    for alarm in ["fiber-cut", "channels-lost", "low-margin"] {
+      expect transcript.contains("cleared route={side} alarm={alarm}")
+    }
   }
 }
