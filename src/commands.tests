@@ -23,32 +23,56 @@ fn ratio(db: F64) -> F64 { (db * F64(10).ln() / 10.0).exp() }
 
 fn rounded_down(db: F64) -> Db { Db.from_float(db, :floor) else panic("it's finite") }
 
-// Each channel's margin, as if nothing were cut.
-fn ModelRoute.margins(self, channels: [Channel]) -> List<F64> {
+fn in_db(value: F64) -> F64 { 10.0 * value.log10() }
+
+// All in dB or dBm. The first three have an item for each amplifier, and the rest for each channel.
+data Budget {
+  inputs: List<F64> = [],
+  gains: List<F64> = [],
+  outputs: List<F64> = [],
+  powers: List<F64> = [],
+  snrs: List<F64> = [],
+  margins: List<F64> = [],
+}
+
+// The light along the route, as if nothing were cut.
+fn ModelRoute.budget(self, channels: [Channel]) -> Budget {
+  var budget = Budget {}
   count = channels.size
   var power = channels.map(channel => ratio(F64(channel.power) - 10.0))
   var noise_share = List.filled(count, 0.0)
   for stage, setting in @gains {
-    var total = 0.0
+    var input = 0.0, total = 0.0
     for i in 0..count {
+      input += power[i] * (1.0 + noise_share[i])
       photon = 6.62607015e-34 * (191.3e12 + 100e9 * F64(channels[i].color))
       noise_share[i] += ratio(5.5) * photon * 12.5e9 * 1000.0 / power[i]
       total += power[i] * (1.0 + noise_share[i])
     }
 
+    gain = min(ratio(setting), ratio(17.0) / total)
+    budget.inputs.push(in_db(input))
+    budget.gains.push(in_db(gain))
+    budget.outputs.push(in_db(total * gain))
     for i in 0..count {
-      power[i] *= min(ratio(setting), ratio(17.0) / total)
+      power[i] *= gain
       km = F64(@km.get(stage) else continue)
       noise_share[i] += 2e-5 * power[i] * power[i]
       power[i] /= ratio(km * (0.2 + 0.0001 * F64(channels[i].color - 24)) + 1.0 + @bends[stage])
     }
   }
 
-  List.filled_by(count, i => {
-    threshold = [12.0, 18.0, 24.0][Int(channels[i].rate)]
-    -10.0 * (noise_share[i] + ratio(-45.0) / power[i]).log10() - threshold
-  })
+  for i in 0..count {
+    snr = -in_db(noise_share[i] + ratio(-45.0) / power[i])
+    budget.powers.push(in_db(power[i]))
+    budget.snrs.push(snr)
+    budget.margins.push(snr - [12.0, 18.0, 24.0][Int(channels[i].rate)])
+  }
+
+  budget
 }
+
+fn ModelRoute.margins(self, channels: [Channel]) -> List<F64> { @budget(channels).margins }
 
 fn ModelRoute.count_short(self, channels: [Channel]) -> Int {
   var short = 0
@@ -247,6 +271,59 @@ fn compare_link(link: Link, model: Model) {
   }
 }
 
+// Returns a line's `key=figure`, whose figure has to be `exact` to the nearest hundredth. Fiber
+// losses often put a power just halfway between two, and then either will do.
+fn figure_near(line: Str, key: Str, exact: F64) -> Text {
+  word = line.words().filter_map(each => each.strip_prefix("{key}=")).join("")
+  figure = Db.read(word) else panic("the line has that figure")
+  expect (F64(figure) - exact).abs() <= 0.005 + 1e-9
+  "{key}={figure}"
+}
+
+fn compare_amps(lines: [Text], plain: ModelRoute, channels: [Channel]) {
+  budget = plain.budget(channels)
+  expect lines.size == plain.gains.size
+  for i, line in lines {
+    reading = if plain.cuts.get(i) == true {
+      "shut-down"
+    } else if plain.cuts[..i].has(true) {
+      "dark"
+    } else if channels.is_empty() {
+      "on gain={plain.gains[i].to_fixed(2)} in=none out=none"
+    } else {
+      "on {figure_near(line, "gain", budget.gains[i])} {figure_near(line, "in", budget.inputs[i])}"
+        + " {figure_near(line, "out", budget.outputs[i])}"
+    }
+
+    expect line == "amp={i + 1} set={plain.gains[i].to_fixed(2)} state={reading}"
+  }
+}
+
+fn compare_receivers(lines: [Text], plain: ModelRoute, channels: [Channel]) {
+  budget = plain.budget(channels)
+  expect lines.size == channels.size
+  for i, line in lines {
+    reading = if plain.cuts.has(true) {
+      "power=none snr=none margin=none"
+    } else {
+      figure_near(line, "power", budget.powers[i])
+        + " snr={rounded_down(budget.snrs[i])} margin={rounded_down(budget.margins[i])}"
+    }
+
+    expect line == "channel={channels[i].name} {reading}"
+  }
+}
+
+fn Model.channel_line(self, index: Size) -> Text {
+  shown = @channels[index]
+  margins = @routes.map(plain => {
+    if plain.cuts.has(true) { "none" } else { "{rounded_down(plain.margins(@channels)[index])}" }
+  })
+
+  "channel={shown.name} color={shown.color} rate={rate_label(shown)}"
+    + " required={shown.required_margin} main={margins[0]} spare={margins[1]}"
+}
+
 // Returns every reply to a step, every status and every event.
 fn rehearse(seed: u64, waiting_period: WaitingPeriod) -> List<Text> {
   var rng = random.new(seed), transcript = List<Text>()
@@ -268,6 +345,14 @@ fn rehearse(seed: u64, waiting_period: WaitingPeriod) -> List<Text> {
     expect list(edit state, "status") == model.status()
     expect list(edit state, "alarms") == model.alarms.filter_map(alarm => alarm)
     expect list(edit state, "events {seen}") == model.events[seen..]
+    expect list(edit state, "channels")
+      == List.filled_by(model.channels.size, i => model.channel_line(i))
+    for side in Side.all {
+      plain = model.routes[Int(side)]
+      compare_amps(list(edit state, "amps {side}"), plain, model.channels)
+      compare_receivers(list(edit state, "receivers {side}"), plain, model.channels)
+    }
+
     transcript += [step.reply, model.status()[0]]
   }
 

@@ -85,8 +85,10 @@ test "no amplifier gives more than its power or its gain, and no channel gets cl
     if reading.gain < gains[index] { expect reading.output == 17 }
   }
 
+  // Nor do the channels get more than the last amplifier has, allowing for each figure's rounding.
+  received = traced.received else panic("nothing is cut")
+  expect received.sum(each => F64(10).pow(F64(each.power) / 10.0)) <= F64(10).pow(1.7005)
+
   // The first amplifier's noise alone allows no more than this.
-  for index, reception in traced.received else panic("nothing is cut") {
-    expect reception.snr <= channels[index].power + 42.51
-  }
+  for index, reception in received { expect reception.snr <= channels[index].power + 42.51 }
 }
