@@ -13,6 +13,11 @@ fn ask_as(client: Str, line: Str) -> List<Text> {
 
 fn ask(line: Str) -> List<Text> { ask_as("operator", line) }
 
+// What follows `key=` in a line.
+fn field(line: Str, key: Str) -> Text {
+  line.words().filter_map(word => word.strip_prefix("{key}=")).join("")
+}
+
 test "every client sees a cut until it's spliced" with scenarios {
   with_server(["--main", "60,70", "--spare", "90"], () => {
     expect ask("cut main 2") == ["ok"]
@@ -25,6 +30,13 @@ test "every client sees a cut until it's spliced" with scenarios {
 
     expect ask_as("other", "splice main 2") == ["ok"]
     expect ask("spans main")[2] == "span=2 km=70 loss=15.00 bend=0.00 fiber=whole"
+  })
+}
+
+test "the default routes are the ones in README.md" with scenarios {
+  (side, lengths) = each(("main", "80,70,85,75"), ("spare", "90,85,95,80,90"))
+  with_server([], () => {
+    expect ask("spans {side}")[1..].map(line => field(line, "km")).join(",") == lengths
   })
 }
 
@@ -145,6 +157,21 @@ test "a cut raises one alarm and one switch, however many channels it darkens" w
   })
 }
 
+// Starting the server and each command take a fraction of a second.
+test "events are numbered from 1, and timed from the server's start" with scenarios {
+  with_server(["--wait", "30s"], () => {
+    wait(100s)
+    expect ask("cut main 1") == ["ok"]
+    move_clock(-1h)
+    wait(20s)
+    expect ask("splice main 1") == ["ok"]
+    wait(5m)
+    expect ask("events")[1..]
+        .map(line => "{field(line, "number")} at {field(line, "at").cut('.').0}")
+      == ["1 at 100", "2 at 100", "3 at 120", "4 at 150"]
+  })
+}
+
 test "a cut replaces the alarm that its route already has" with scenarios {
   (damage, alarm) = each(
     ("bend spare 1 2", "low-margin"),
@@ -192,6 +219,14 @@ test "a mistake in a command leaves the connection open" with scenarios {
     expect ask("cut main\n\r\ncut main 5\ncut spare 5")
       == ["err usage cut main|spare SPAN", "err no-such-span", "ok"]
     expect ask("help").has("spans main|spare")
+    expect ask(" \t \nalarms") == ["ok 1", "route=spare alarm=fiber-cut span=5"]
+  })
+}
+
+test "help lists every command" with scenarios {
+  with_server([], () => {
+    expect ask("help")[1..].map(line => "{line.cut(' ').0}").join(" ")
+      == "add drop cut splice bend gain status alarms events channels spans amps receivers help"
   })
 }
 

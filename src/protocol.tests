@@ -30,3 +30,33 @@ expect parse("add a {each("1", "0 100g", "49 100g", "1 300g")}") fails :bad_argu
 expect parse(
   "add a 1 100g {each("-1", "30.01", "3 20.01", "3 -21", "3 2 1")}"
 ) fails :bad_arguments(:add)
+
+test "the ends of each range are accepted" {
+  expect parse("add {each("_", "az-09", "x".repeat(32))} 1 100g") succeeds
+  expect parse("add a {each(1, 48)} 200g {each(0, 30)} {each(-20, 20)}") succeeds
+  expect parse("gain main 1 {each(0, 35)}") succeeds
+}
+
+test "any channel can be asked for" (channel: Channel) {
+  line = "add {channel.name} {channel.color} {channel.rate.label}"
+  expect parse("{line} {channel.required_margin} {channel.power}") == :add(channel)
+}
+
+test "a word too many is refused" {
+  line = each(
+    "drop a",
+    "splice main 1",
+    "bend main 1 2",
+    "gain main 1 2",
+    "status",
+    "alarms",
+    "events 1",
+    "channels",
+    "spans main",
+    "amps main",
+    "receivers main",
+    "help",
+  )
+  expect parse(line) succeeds
+  expect parse("{line} 1") fails :bad_arguments(_)
+}

@@ -82,6 +82,9 @@ fn main() {
 
   if Exec.stream(server, :output)?.next() is none { panic("the server didn't start") }
 
+  second = exec.run(exec.any_program(program, flags), timeout: 10s)
+  check(second.status is :exited(1), "a port that's taken")
+
   with_client(port, fill_every_color)
   with_client(port, cut_and_wait)
   _ = tasks.map_index(
