@@ -22,6 +22,13 @@ pub type Link {
   claim @protection.spare.first_cut == @spare.first_cut()
   claim @protection.main.fits(@channels.size) and @protection.spare.fits(@channels.size)
 
+  // It's the routes as a change leaves them that move traffic, and never a state partway through.
+  claim every method {
+    if old @protection.active is :main and @protection.active is :spare {
+      @protection.spare.is_better_than(@protection.main)
+    }
+  }
+
   // Traffic only returns to a main route that gives every channel its margin, after the wait.
   claim every method {
     if old @protection.active is :spare and @protection.active is :main {
