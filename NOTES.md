@@ -1,7 +1,7 @@
 # Notes
 
 ## Open questions about the spec
-1. **Should traffic go back early if the spare fails during the wait?** SPEC.md says that it returns "only after the full waiting period", so here it doesn't: it stays on the failed spare, and is down, until the main route has had its full wait. Many real protection switches would go back at once. If yours do, a rehearsal here shows a longer outage than you'd have.
+1. **Should traffic go back early if the spare fails during the wait?** SPEC.md says that it returns "only after the full waiting period", so here it doesn't: it stays on the failed spare, and is down, until the main route has had its full wait. It also stays there, with no limit, while the main route is only degraded and could carry it. Many real protection switches would go back at once. If yours do, a rehearsal here shows a longer outage than you'd have.
 2. **Which amplifiers "feed" a cut?** Here it's the one that sends light into each cut span. Those before it stay on, and those after it have no light to amplify.
 3. **What is a channel's "margin" that it mustn't be pushed below?** Here each channel asks for its own when it's added. It has to have that on both routes, so that a switch is always safe.
 
