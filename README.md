@@ -81,9 +81,9 @@ The proofs take the computed margins as given, and are about calls that return. 
 | **Adding.** A channel is accepted exactly when its name and color are free and every channel would have its margin on both routes, with any cuts spliced and the bends and gains as they are. A refusal changes nothing, and gives the first true reason of name, color, main route and spare. On a route, it names the oldest channel that would fall short | Handing the command to the link, and wording the reply |
 | **Maintenance.** A cut, splice, bend, gain or drop is accepted exactly when what it names exists, and changes no other setting or channel | The same |
 | **Shutdown.** An amplifier is shut down exactly when the span that it feeds is cut, and on exactly when no span up to that one is cut. Light reaches the receivers exactly when no span is cut | What `amps` and `receivers` show |
-| **Alarms.** A route's alarm is its cut nearest to the transmitters, or else `channels-lost` if any channel is lost, or else `low-margin` if any is below its margin. A cut at or beyond an earlier one raises nothing. Any other raises one alarm, for its span, in place of any that the route had. It causes a switch exactly when it's in the main route, that carries the traffic, and the spare is whole | What `alarms` shows |
+| **Alarms.** A route's alarm is its cut nearest to the transmitters, or else `channels-lost` if any channel is lost, or else `low-margin` if any is below its margin. A cut at or beyond an earlier one raises nothing. Any other raises one alarm, for its span, in place of any that the route had. That cut causes a switch exactly when it's in the main route, the traffic is there, and the spare is whole | What `alarms` shows |
 | **The log** is handed each alarm that's raised or cleared and each switch, once, and nothing else. They're numbered from 1, and have the time of their command, or for a return, the time that it was due | Keeping the last 1,000, and what `events` shows |
-| **Switching.** The counts of lost channels and of those below their margin are exact. Traffic leaves the main route exactly when the spare is better, as defined above, so never for a route that loses more channels | What `status` shows. Of that, only a route's word (`good` or `degraded`) is proved, and that time left never reads `0.000` |
+| **Switching.** The counts of lost channels and of those below their margin are exact. Traffic leaves the main route exactly when the spare is better, as defined above, so never for a route that loses more channels | What `status` shows. Of that, all that's proved is when a route counts as `good` or `degraded`, and that time left never reads `0.000` |
 | **Waiting.** Traffic returns exactly when the main route has been free of faults for the whole waiting period. Before each command, the wait loses exactly the time that has passed on the monotonic clock. No command shortens it, and any fault on the main route starts it again | Starting the server with `--wait` and the clock's first reading |
 
 The power and noise figures are only tested, and so is the rule that channels together never get more than an amplifier has. So are parsing and the closing of connections. That the clock never goes back is checked on every command.
