@@ -20,6 +20,29 @@ pub spec fn Shortfall.is_oldest(self, route: Route, channels: [Channel]) -> Bool
   }
 }
 
+// It's true, and no earlier reason is. The order is the name, the color, the main route, the spare.
+pub spec fn Refusal.is_first_reason(
+  self,
+  main: Route,
+  spare: Route,
+  channels: [Channel],
+  new: Channel,
+) -> Bool {
+  is_name_taken = channels.any(other => other.name == new.name)
+  match self {
+    :name_taken => is_name_taken
+    :color_taken(holder) =>
+      not is_name_taken and channels.any(other => other.color == new.color and other.name == holder)
+    :too_little_margin(shortfall) => not is_name_taken
+      and channels.all(other => other.color != new.color)
+      and match shortfall.side {
+        :main => shortfall.is_oldest(main.spliced(), channels + [new])
+        :spare => shortfall.is_oldest(spare.spliced(), channels + [new])
+          and carries_well(main.spliced(), channels + [new])
+      }
+  }
+}
+
 // Returns the channels with the new one last. A cut route is judged as it will be once it's
 // spliced, or a channel that was added during a repair could keep traffic from ever going back.
 pub fn admit(main: Route, spare: Route, channels: [Channel], new: Channel) -> List<Channel>
@@ -29,20 +52,7 @@ pub fn admit(main: Route, spare: Route, channels: [Channel], new: Channel) -> Li
     == (channels.all(other => other.name != new.name and other.color != new.color)
       and carries_well(main.spliced(), channels + [new])
       and carries_well(spare.spliced(), channels + [new]))
-
-  // A refusal gives the first reason that's true: the name, the color, the main route, the spare.
-  claim (fails :name_taken) == channels.any(other => other.name == new.name)
-  claim if fails :color_taken(holder) {
-    channels.any(other => other.color == new.color and other.name == holder)
-  }
-
-  claim if fails :too_little_margin(shortfall) {
-    channels.all(other => other.color != new.color) and match shortfall.side {
-      :main => shortfall.is_oldest(main.spliced(), channels + [new])
-      :spare => shortfall.is_oldest(spare.spliced(), channels + [new])
-        and carries_well(main.spliced(), channels + [new])
-    }
-  }
+  claim if fails refusal { refusal.is_first_reason(main, spare, channels, new) }
 
   if channels.any(other => other.name == new.name) { fail Refusal.name_taken }
   if channels.first_where(other => other.color == new.color) is some(holder) {

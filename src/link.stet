@@ -109,6 +109,7 @@ pub fn Link.work_on(edit self, side: Side, work: Work) fails NotOnRoute {
 
 pub fn Link.add(edit self, channel: Channel) fails Refusal {
   claim if fails { identical(self, old self) }
+  claim if fails refusal { refusal.is_first_reason(@main, @spare, @channels, channel) }
   claim if succeeds { @channels == old @channels + [channel] }
   claim @main == old @main and @spare == old @spare
 
