@@ -44,6 +44,14 @@ pub fn answer(edit state: State, request: Request) -> Text {
   claim before State.catch_up(_, now) { last Clock.monotonic returned now }
   claim before commands.run(_, _) { State.catch_up returned _ }
 
+  // It's the state that caught up that gets the request, once, and every reply comes from that.
+  claim before commands.run(current, _) {
+    last Clock.monotonic returned now and current.uptime == now - current.started
+  }
+
+  claim commands.run.calls.size == 1
+  claim commands.run(request: request) returned result
+
   state.catch_up(Clock.monotonic())
   commands.run(edit state, request)
 }
