@@ -15,6 +15,9 @@ claim never uses state.State.change_link except [commands.run, state.State.catch
 claim never uses commands.run except [talk.answer]
 claim never uses state.State.catch_up except [talk.answer]
 
+// The log is only handed the events that `record` has numbered.
+claim never uses state.store except [state.State.record]
+
 // Plays a main and a spare optical route, for rehearsing maintenance.
 data Options is cli.Cli {
   listen: net.Address,             // where clients connect
