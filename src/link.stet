@@ -50,6 +50,10 @@ pub type Link {
 pub data NoSuchChannel {}
 
 pub fn Link.new(take main: Route, take spare: Route, waiting_period: WaitingPeriod) -> Link {
+  claim result.main == main and result.spare == spare and result.channels.is_empty()
+  claim result.protection.waiting_period == waiting_period
+  claim if main.first_cut() is none { result.protection.active is :main }
+
   var protection = Protection.new(waiting_period)
   reassess(edit protection, main, spare, [])
   Link { main, spare, protection }

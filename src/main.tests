@@ -126,6 +126,17 @@ test "a cut moves traffic, which returns five minutes after the splice" with sce
   })
 }
 
+test "a long wait is kept in full, though nobody is connected" with scenarios {
+  with_server(["--wait", "48h"], () => {
+    expect ask("cut main 1\nsplice main 1") == ["ok", "ok"]
+    close("operator")
+    wait(48h - 10s)
+    expect ask_as("early", "status")[1].starts_with("active=spare traffic=good returns-in=9.")
+    wait(10s)
+    expect ask_as("late", "status")[1] == "active=main traffic=good returns-in=none"
+  })
+}
+
 test "traffic leaves a bent route, unless the spare is worse" with scenarios {
   with_server(["--wait", "0s"], () => {
     expect ask("add cards 24 400g\nbend main 1 5\nstatus")[3]
