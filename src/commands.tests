@@ -252,6 +252,12 @@ fn list(edit state: State, command: Str) -> List<Text> {
   lines[1..]
 }
 
+// These allow for the floats' own error. Fiber losses often put a power just halfway between two
+// hundredths, and then either will do.
+fn is_nearest(figure: Db, exact: F64) -> Bool { (F64(figure) - exact).abs() <= 0.005 + 1e-9 }
+
+fn is_rounded_down(figure: Db, exact: F64) -> Bool { -1e-9 <= exact - F64(figure) < 0.01 + 1e-9 }
+
 fn compare_link(link: Link, model: Model) {
   expect link.channels == model.channels
   expect (link.protection.active is :spare) == model.is_on_spare
@@ -266,17 +272,16 @@ fn compare_link(link: Link, model: Model) {
     // A reported margin is the true one, rounded down to a hundredth.
     received = optics.trace(link.route(side), link.channels).received else continue
     for i, margin in plain.margins(model.channels) {
-      expect -1e-9 <= margin - F64(received[i].margin) < 0.01 + 1e-9
+      expect is_rounded_down(received[i].margin, margin)
     }
   }
 }
 
-// Returns a line's `key=figure`, whose figure has to be `exact` to the nearest hundredth. Fiber
-// losses often put a power just halfway between two, and then either will do.
+// Returns a line's `key=figure`, whose figure has to be `exact` to the nearest hundredth.
 fn figure_near(line: Str, key: Str, exact: F64) -> Text {
   word = line.words().filter_map(each => each.strip_prefix("{key}=")).join("")
   figure = Db.read(word) else panic("the line has that figure")
-  expect (F64(figure) - exact).abs() <= 0.005 + 1e-9
+  expect is_nearest(figure, exact)
   "{key}={figure}"
 }
 
@@ -386,5 +391,61 @@ test "a few rehearsals reach every refusal, alarm and switch" {
     for alarm in ["fiber-cut", "channels-lost", "low-margin"] {
       expect transcript.contains("cleared route={side} alarm={alarm}")
     }
+  }
+}
+
+// A whole number from `low` to `high`, which is often one of those two.
+fn draw(edit rng: random.Rng, low: Int, high: Int) -> Int {
+  match rng.below(6) {
+    0 => low
+    1 => high
+    else => low + rng.below(high - low + 1)
+  }
+}
+
+// The same, in hundredths.
+fn draw_db(edit rng: random.Rng, low: Int, high: Int) -> Db {
+  Db(0.01) * draw(edit rng, 100 * low, 100 * high)
+}
+
+// The rehearsals keep to mild settings, so that channels are often accepted.
+test "the figures agree with the model over the whole range of every setting" (seed: u64) {
+  var rng = random.new(seed)
+  km = List.filled_by(draw(edit rng, 1, 32), _ => draw(edit rng, 1, 150))
+  var real = Route.new(km.map(length => route.Km(length))), plain = ModelRoute.new(km)
+  for index in 0..km.size {
+    bend = route.BendLoss(draw_db(edit rng, 0, 40))
+    real.apply(:bend(index + 1, bend))
+    plain.bends[index] = F64(bend)
+  }
+
+  for index in 0..=km.size {
+    gain = route.Gain(draw_db(edit rng, 0, 35))
+    real.apply(:gain(index + 1, gain))
+    plain.gains[index] = F64(gain)
+  }
+
+  var colors = List.filled_by(48, i => channel.Color(i + 1))
+  rng.shuffle(edit colors)
+  channels = colors[..draw(edit rng, 1, 48)].map(color => Channel {
+    name: "c{color}",
+    color,
+    rate: Rate.all[rng.below(3)],
+    power: channel.LaunchPower(draw_db(edit rng, -20, 20)),
+  })
+
+  traced = optics.trace(real, channels)
+  budget = plain.budget(channels)
+  for i, amp in traced.amps {
+    :on(reading) = amp else panic("nothing is cut")
+    expect is_nearest(reading.input else panic("there are channels"), budget.inputs[i])
+    expect is_nearest(reading.output else panic("there are channels"), budget.outputs[i])
+    expect is_nearest(reading.gain, budget.gains[i])
+  }
+
+  for i, reception in traced.received else panic("nothing is cut") {
+    expect is_nearest(reception.power, budget.powers[i])
+    expect is_rounded_down(reception.snr, budget.snrs[i])
+    expect is_rounded_down(reception.margin, budget.margins[i])
   }
 }
