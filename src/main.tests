@@ -147,6 +147,57 @@ test "traffic leaves a bent route, unless the spare is worse" with scenarios {
   })
 }
 
+// The next four are the examples in NOTES.md's open questions, and change if the owner's answers
+// do.
+test "traffic stays on a cut spare for as long as the main route is degraded" with scenarios {
+  with_server([], () => {
+    expect ask("add cards 24 400g\nbend main 1 5\ncut spare 1") == ["ok", "ok", "ok"]
+    wait(50m)
+    expect ask("status")[1] == "active=spare traffic=lost returns-in=none"
+    expect ask("channels")[1].ends_with(" main=2.45 spare=none")
+  })
+}
+
+test "a cut moves traffic to a whole spare, even one that carries nothing" with scenarios {
+  (damage, after_splice) = each(
+    ("bend spare 1 40", "active=spare traffic=lost returns-in=300.000"),
+    ("cut spare 1", "active=main traffic=good returns-in=none"),
+  )
+  with_server([], () => {
+    expect ask("add cards 24 400g\n{damage}\ncut main 1") == ["ok", "ok", "ok"]
+    expect ask("splice main 1\nstatus")[2] == after_splice
+  })
+}
+
+test "a switch that saves two channels may lose one that was working" with scenarios {
+  with_server([], () => {
+    expect ask("add a 10 400g 0\nadd b 11 400g 0\nadd hot 30 100g 0 12") == ["ok", "ok", "ok"]
+    expect ask("gain spare 1 13\nbend main 1 9") == ["ok", "ok"]
+    expect ask("status")[1].starts_with("active=spare traffic=lost")
+    expect ask("channels")[3]
+      == "channel=hot color=30 rate=100g required=0.00 main=10.35 spare=-1.80"
+  })
+}
+
+test "a harmless channel is refused while another is already short" with scenarios {
+  with_server([], () => {
+    expect ask("add cards 24 400g\nbend spare 1 3") == ["ok", "ok"]
+    expect ask("channels")[1].ends_with(" spare=1.46")
+    expect ask("add backup 1 100g")
+      == ["err too-little-margin channel=cards route=spare margin=1.46 required=3.00"]
+  })
+}
+
+// The first amplifier has run out of power, so what `t` gives up goes to `s`, and distorts it.
+test "a drop isn't refused for the harm that it does to the other channels" with scenarios {
+  with_server([], () => {
+    expect ask("add cards 24 400g\nadd s 25 100g 0 12\nadd t 26 100g 0 12") == ["ok", "ok", "ok"]
+    expect ask("gain main 1 20\nalarms") == ["ok", "ok 0"]
+    expect ask("drop t") == ["ok"]
+    expect events_after(0) == ["raised route=main alarm=channels-lost", "switched route=spare"]
+  })
+}
+
 // The events after a number, without their numbers and times.
 fn events_after(number: Int) -> List<Text> {
   ask("events {number}")[1..].map(line => "{line.cut_text("event=").1 else panic("it has one")}")
@@ -281,6 +332,13 @@ test "a connection closes after a minute partway through a line" with scenarios 
     expect write_bytes("slow", sent, 100ms).bytes() == reply
     expect_close_after("slow", 1m)
     expect ask("alarms") == ["ok 0"]
+  })
+}
+
+test "a line may take longer than a minute, if it keeps arriving" with scenarios {
+  with_server([], () => {
+    for part in ["cut", " main", " 1"] { expect not write_bytes("slow", part, 50s).is_closed() }
+    expect ask_as("slow", "") == ["ok"]
   })
 }
 
