@@ -83,12 +83,12 @@ The proofs take the computed margins as given, and are about calls that return. 
 | **Shutdown.** An amplifier is shut down exactly when the span that it feeds is cut, and on exactly when no span up to that one is cut. Light reaches the receivers exactly when no span is cut | What `amps` and `receivers` show |
 | **Alarms.** A route's alarm is its cut nearest to the transmitters, or else `channels-lost` if any channel is lost, or else `low-margin` if any is below its margin. A cut at or beyond an earlier one raises nothing. Any other raises one alarm, for its span, in place of any that the route had. That cut causes a switch exactly when it's in the main route, the traffic is there, and the spare is whole | What `alarms` shows |
 | **The log** is handed each alarm that's raised or cleared and each switch, once, and nothing else. They're numbered from 1, and have the time of their command, or for a return, the time that it was due | Keeping the last 1,000, and what `events` shows |
-| **Switching.** The counts of lost channels and of those below their margin are exact. Traffic leaves the main route exactly when the spare is better, as defined above, so never for a route that loses more channels | What `status` shows. Of that, all that's proved is when a route counts as `good` or `degraded`, and that time left never reads `0.000` |
-| **Waiting.** Traffic returns exactly when the main route has been free of faults for the whole waiting period. Before each command, the wait loses exactly the time that has passed on the monotonic clock. No command shortens it, and any fault on the main route starts it again | Starting the server with `--wait` and the clock's first reading |
+| **Switching.** The counts of lost channels and of those below their margin are exact. Traffic leaves the main route exactly when the spare is better, as defined above, so never for a route that loses more channels. The spare may still lose one that the main route carries | What `status` shows |
+| **Waiting.** Traffic returns exactly when the main route has been free of faults for the whole waiting period. Before each command, the wait loses exactly the time that has passed on the monotonic clock. No command shortens it, and any fault on the main route starts it again | Handing `--wait` to the link, and the clock's first reading |
 
 The power and noise figures are only tested, and so is the rule that channels together never get more than an amplifier has. So are parsing and the closing of connections. That the clock never goes back is checked on every command.
 
 - src/optics.tests compares the figures with budgets worked by hand.
-- src/commands.tests runs random rehearsals against a separate model. After every step it compares the reply, and all of `status`, `alarms`, `events`, `channels`, `amps` and `receivers`.
+- src/commands.tests runs random rehearsals against a separate model. After every step it compares the reply, and all of `status`, `alarms`, `events`, `channels`, `amps` and `receivers`. It also compares the figures over the whole range of every setting.
 - src/main.tests runs the server on a simulated network and clock, with clients that act at once, fall silent or leave.
 - test/run.stet runs the built server at its largest sizes.
