@@ -147,7 +147,40 @@ test "traffic leaves a bent route, unless the spare is worse" with scenarios {
   })
 }
 
-// The next four are the examples in NOTES.md's open questions, and change if the owner's answers
+test "traffic stays on a cut main route if the spare carries nothing" with scenarios {
+  (damage, alarm) = each(("bend spare 1 40", "channels-lost"), ("cut spare 1", "fiber-cut span=1"))
+  with_server(["--wait", "10s"], () => {
+    expect ask("add cards 24 400g\n{damage}\ncut main 1") == ["ok", "ok", "ok"]
+    expect ask("status")[1] == "active=main traffic=lost returns-in=none"
+
+    // It never left, so there's no wait.
+    expect ask("splice main 1\nstatus")[..3]
+      == ["ok", "ok 3", "active=main traffic=good returns-in=none"]
+    expect events_after(0) == [
+      "raised route=spare alarm={alarm}",
+      "raised route=main alarm=fiber-cut span=1",
+      "cleared route=main alarm=fiber-cut span=1",
+    ]
+  })
+}
+
+test "splicing a spare that still carries nothing doesn't move traffic" with scenarios {
+  with_server(["--wait", "10s"], () => {
+    expect ask("add cards 24 400g\nbend spare 1 40") == ["ok", "ok"]
+    expect ask("cut spare 2\ncut main 1\nsplice spare 2") == ["ok", "ok", "ok"]
+    expect ask("status")[1] == "active=main traffic=lost returns-in=none"
+    expect events_after(0) == [
+      "raised route=spare alarm=channels-lost",
+      "cleared route=spare alarm=channels-lost",
+      "raised route=spare alarm=fiber-cut span=2",
+      "raised route=main alarm=fiber-cut span=1",
+      "cleared route=spare alarm=fiber-cut span=2",
+      "raised route=spare alarm=channels-lost",
+    ]
+  })
+}
+
+// The next three are the examples in NOTES.md's open questions, and change if the owner's answers
 // do.
 test "traffic stays on a cut spare for as long as the main route is degraded" with scenarios {
   with_server([], () => {
@@ -155,17 +188,6 @@ test "traffic stays on a cut spare for as long as the main route is degraded" wi
     wait(50m)
     expect ask("status")[1] == "active=spare traffic=lost returns-in=none"
     expect ask("channels")[1].ends_with(" main=2.45 spare=none")
-  })
-}
-
-test "a cut moves traffic to a whole spare, even one that carries nothing" with scenarios {
-  (damage, after_splice) = each(
-    ("bend spare 1 40", "active=spare traffic=lost returns-in=300.000"),
-    ("cut spare 1", "active=main traffic=good returns-in=none"),
-  )
-  with_server([], () => {
-    expect ask("add cards 24 400g\n{damage}\ncut main 1") == ["ok", "ok", "ok"]
-    expect ask("splice main 1\nstatus")[2] == after_splice
   })
 }
 
