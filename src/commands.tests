@@ -108,6 +108,14 @@ data Model {
 
 fn Model.main_has_fault(self) -> Bool { @routes[0].trouble(@channels) != (0, 0, false) }
 
+fn Model.is_spare_better(self) -> Bool {
+  (main_lost, main_short, _) = @routes[0].trouble(@channels)
+  (spare_lost, spare_short, _) = @routes[1].trouble(@channels)
+  spare_lost < main_lost
+    or (spare_lost == main_lost and spare_short < main_short)
+    or (@routes[1].alarm(@channels) is none and @main_has_fault())
+}
+
 fn shown_seconds(time: Duration) -> Text {
   (F64((time.micros() + 999) / 1000) / 1000.0).to_fixed(3)
 }
@@ -127,7 +135,7 @@ fn Model.settle(edit self) {
 
   if @main_has_fault() {
     @last_fault = @now
-    if not @is_on_spare and @routes[1].trouble(@channels) < @routes[0].trouble(@channels) {
+    if not @is_on_spare and @is_spare_better() {
       @is_on_spare = true
       @log(@now, "switched route=spare")
     }

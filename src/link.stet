@@ -3,7 +3,7 @@ import ./admission { Refusal }
 import ./alarms { events_between, events_of_cut }
 import ./channel { Channel }
 import ./health { Health, assess }
-import ./optics { carries_well }
+import ./optics { Trace, carries_well, trace }
 import ./protection { Protection, WaitingPeriod }
 import ./route { NotOnRoute, Route, Side, Work }
 
@@ -29,6 +29,13 @@ pub type Link {
     }
   }
 
+  // A switch costs a whole wait, so it has to protect something, however the routes are ranked.
+  claim every method {
+    if old @protection.active is :main and @protection.active is :spare {
+      is_worth_switching(trace(@main, @channels), trace(@spare, @channels), @channels)
+    }
+  }
+
   // Traffic only returns to a main route that gives every channel its margin, after the wait.
   claim every method {
     if old @protection.active is :spare and @protection.active is :main {
@@ -46,6 +53,19 @@ pub type Link {
       @channels[i].name != @channels[j].name and @channels[i].color != @channels[j].color
     }
   }
+
+// Light gets through the spare, and there some channel can be read, or has its margin, that can't
+// or doesn't on the main route. With no channels, it's enough that the main route is cut.
+spec fn is_worth_switching(main: Trace, spare: Trace, channels: [Channel]) -> Bool {
+  on_spare = spare.received else return false
+  on_main = main.received
+    else return channels.is_empty() or on_spare.any(reception => reception.margin >= 0)
+
+  any i, channel in channels {
+    on_main[i].margin < 0 <= on_spare[i].margin
+      or on_main[i].margin < channel.required_margin <= on_spare[i].margin
+  }
+}
 
 pub data NoSuchChannel {}
 
@@ -159,5 +179,9 @@ pub fn Link.pass_time(edit self, elapsed: Duration) {
 }
 
 fn reassess(edit protection: Protection, main: Route, spare: Route, channels: [Channel]) {
+  claim if old protection.active is :main and protection.active is :spare {
+    is_worth_switching(trace(main, channels), trace(spare, channels), channels)
+  }
+
   protection.observe(assess(main, channels), assess(spare, channels))
 }
