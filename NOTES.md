@@ -4,15 +4,14 @@
 1. **Should traffic go back early if the spare fails during the wait?** SPEC.md says that it returns "only after the full waiting period", so here it doesn't: it stays on the failed spare, and is down, until the main route has had its full wait. It also stays there, with no limit, while the main route is only degraded and could carry it, as after `add cards 24 400g`, `bend main 1 5` and `cut spare 1`. Many real protection switches would go back at once. If yours do, a rehearsal here shows a longer outage than you'd have.
 2. **Which amplifiers "feed" a cut?** Here it's the one that sends light into each cut span. Those before it stay on, and those after it have no light to amplify.
 3. **What is a channel's "margin" that it mustn't be pushed below?** Here each channel asks for its own when it's added. It has to have that on both routes, so that a switch is safe until a later change takes it away.
-4. **Should a cut move traffic to a spare that can't carry any of it?** Here it does, since SPEC.md says that a cut produces a switch. After `add cards 24 400g`, `bend spare 1 40`, `cut main 1` and `splice main 1`, traffic is down for the whole wait, though the main route is good. The alternative is to stay, as it does when the spare is cut, and be back at the splice.
-5. **May a switch take down a channel that's working?** Here it may, since all traffic moves together and the routes are compared by counts: it gives up one channel to save two, whichever they are. The alternatives are to switch each channel by itself, or to give channels priorities.
-6. **Should a harmless channel be refused while another is already below its margin?** Here it is, on either route, unless adding it would cure that. After `add cards 24 400g` and `bend spare 1 3`, `add backup 1 100g` is refused, though cards would lose nothing. SPEC.md only asks to refuse one that would push another below. The alternative is to accept a channel that has its own margin and leaves the short ones no worse.
+4. **May a switch take down a channel that's working?** Here it may, since all traffic moves together and the routes are compared by counts: it gives up one channel to save two, whichever they are. The alternatives are to switch each channel by itself, or to give channels priorities.
+5. **Should a harmless channel be refused while another is already below its margin?** Here it is, on either route, unless adding it would cure that. After `add cards 24 400g` and `bend spare 1 3`, `add backup 1 100g` is refused, though cards would lose nothing. SPEC.md only asks to refuse one that would push another below. The alternative is to accept a channel that has its own margin and leaves the short ones no worse.
 
 ## Rules that must always hold
 1. A new channel never pushes an existing one below its margin, on either route. A refused one changes nothing.
 2. No amplifier sends light into a cut fiber.
 3. A single cut raises one alarm, which names the first broken span.
-4. Traffic never stays on a failing main route when the spare is better, and never leaves it for a worse one.
+4. Traffic leaves the main route only for a better spare, and never stays on it when the spare is better. Better means that it loses fewer channels, or loses as many with fewer below their margin, or has no fault while the main route has one.
 5. Traffic returns to the main route only after the full waiting period passes without a fault, and then it does return.
 6. Channels share an amplifier's power, and together never get more than it has.
 

@@ -71,7 +71,7 @@ The figures are typical ones, and aren't calibrated to any real equipment.
 - A receiver adds -45 dBm of noise. Noise is measured in 12.5 GHz.
 - A channel's **margin** is its signal-to-noise ratio less 12, 18 or 24 dB, by its rate. Below 0 it's **lost**.
 - A route has a **fault** if it's cut, or if any channel is below its required margin.
-- All traffic moves together, and at once, when the spare is **better**: it loses fewer channels, or on a tie has fewer below their margin, or on a tie again is whole while the main route is cut.
+- All traffic moves together, and at once, when the spare is **better**: it loses fewer channels, or on a tie has fewer below their margin, or has no fault while the main route has one. So a spare that loses every channel is no better than a cut main route. Traffic then stays where it is, and needs no wait after the splice.
 
 ## What's proved, and what's tested
 The proofs take the computed margins as given, and are about calls that return. They don't rule out a panic, which would end one connection and leave the link as it was.
@@ -81,9 +81,9 @@ The proofs take the computed margins as given, and are about calls that return. 
 | **Adding.** A channel is accepted exactly when its name and color are free and every channel would have its margin on both routes, with any cuts spliced and the bends and gains as they are. A refusal changes nothing, and gives the first true reason of name, color, main route and spare. On a route, it names the oldest channel that would fall short | Handing the command to the link, and wording the reply |
 | **Maintenance.** A cut, splice, bend, gain or drop is accepted exactly when what it names exists, and changes no other setting or channel | The same |
 | **Shutdown.** An amplifier is shut down exactly when the span that it feeds is cut, and on exactly when no span up to that one is cut. Light reaches the receivers exactly when no span is cut | What `amps` and `receivers` show |
-| **Alarms.** A route's alarm is its cut nearest to the transmitters, or else `channels-lost` if any channel is lost, or else `low-margin` if any is below its margin. A cut at or beyond an earlier one raises nothing. Any other raises one alarm, for its span, in place of any that the route had. That cut causes a switch exactly when it's in the main route, the traffic is there, and the spare is whole | What `alarms` shows |
+| **Alarms.** A route's alarm is its cut nearest to the transmitters, or else `channels-lost` if any channel is lost, or else `low-margin` if any is below its margin. A cut at or beyond an earlier one raises nothing. Any other raises one alarm, for its span, in place of any that the route had. That cut causes a switch exactly when it's in the main route, the traffic is there, and the spare is whole and either can carry at least one channel or has none to carry | What `alarms` shows |
 | **The log** is handed each alarm that's raised or cleared and each switch, once, and nothing else. They're numbered from 1, and have the time of their command, or for a return, the time that it was due | Keeping the last 1,000, and what `events` shows |
-| **Switching.** The counts of lost channels and of those below their margin are exact. Traffic leaves the main route exactly when the spare is better, as defined above, so never for a route that loses more channels. The spare may still lose one that the main route carries | What `status` shows |
+| **Switching.** The counts of lost channels and of those below their margin are exact. Traffic leaves the main route exactly when the spare is better, as defined above, so never for a route that loses more channels. Every such switch saves a channel from being lost or from being below its margin, or with no channels, leaves a cut route for a whole one. The spare may still lose a channel that the main route carries | What `status` shows |
 | **Waiting.** Traffic returns exactly when the main route has been free of faults for the whole waiting period. Before each command, the wait loses exactly the time that has passed on the monotonic clock. No command shortens it, and any fault on the main route starts it again | Handing `--wait` to the link, and the clock's first reading |
 
 The power and noise figures are only tested, and so is the rule that channels together never get more than an amplifier has. So are parsing and the closing of connections. That the clock never goes back is checked on every command.

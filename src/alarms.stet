@@ -51,13 +51,20 @@ spec fn alarm_on(side: Side, protection: Protection) -> Alarm? {
 
 // What a cut has to cause, whatever was wrong before. At or beyond an earlier cut, that's nothing.
 // Otherwise its one alarm replaces any that the route had, and it moves the main route's traffic
-// unless the spare is cut too.
-pub spec fn events_of_cut(before: Protection, side: Side, span: Int) -> [Event] {
+// if the spare is whole and can carry at least one channel, or is whole and there are none.
+pub spec fn events_of_cut(
+  before: Protection,
+  channel_count: Int,
+  side: Side,
+  span: Int,
+) -> [Event] {
   standing = alarm_on(side, before)
   if standing is some(:fiber_cut(earlier)) and earlier <= span { return [] }
 
   cleared: [Event] = if standing is some(alarm) { [:cleared(side, alarm)] } else { [] }
-  moves_traffic = side is :main and before.active is :main and before.spare.first_cut is none
+  spare_protects =
+    before.spare.first_cut is none and (before.spare.lost < channel_count or channel_count == 0)
+  moves_traffic = side is :main and before.active is :main and spare_protects
   switched: [Event] = if moves_traffic { [:switched(:spare)] } else { [] }
   cleared + [Event.raised(side, :fiber_cut(span))] + switched
 }

@@ -23,7 +23,9 @@ pub fn run(edit state: State, request: Request) -> Text {
   claim state.logged == old state.logged + events_between(before, state.link.protection)
   claim if request is :work(side, :cut(span))
       and 1 <= span <= (old state.link).route(side).spans.size {
-    result == "ok" and state.logged == old state.logged + events_of_cut(before, side, span)
+    result == "ok"
+      and state.logged
+        == old state.logged + events_of_cut(before, (old state.link).channels.size, side, span)
   }
 
   match request {

@@ -9,17 +9,18 @@ pub data Health { first_cut: Int? = none, lost: Int = 0, short: Int = 0 } where 
 
 pub fn Health.has_fault(self) -> Bool { @first_cut is not none or @short > 0 }
 
-// A lost channel matters more than any number of short ones. A cut breaks a tie, so it moves
-// traffic even before there are any channels.
+// A lost channel matters more than any number of short ones. On a tie, a route is only better if it
+// has no fault at all. So a cut moves traffic even before there are any channels, but never to a
+// route that loses them all too.
 pub fn Health.is_better_than(self, other: Health) -> Bool {
   claim if result { @lost <= other.lost and other.has_fault() }
   claim if @lost < other.lost or (other.has_fault() and not @has_fault()) { result }
   claim if @lost == other.lost and @short != other.short { result == (@short < other.short) }
   claim if @lost == other.lost and @short == other.short {
-    result == (@first_cut is none and other.first_cut is not none)
+    result == (@first_cut is none and @short == 0 and other.first_cut is not none)
   }
 
-  (@lost, @short, @first_cut is not none) < (other.lost, other.short, other.first_cut is not none)
+  (@lost, @short, @has_fault()) < (other.lost, other.short, other.has_fault())
 }
 
 // It counts no more channels than there are, and if the route is cut, all of them.

@@ -19,17 +19,17 @@ expect health_after(:bend(1, 17)) == Health { lost: 1, short: 2 }
 expect health_after(:bend(1, 40)) == Health { lost: 3, short: 3 }
 expect health_after(:cut(1)) == Health { first_cut: 1, lost: 3, short: 3 }
 
-test "routes rank by lost channels, then short ones, then a cut" {
-  best_first = [
-    Health {},
-    Health { first_cut: 1 },
-    Health { short: 1 },
-    Health { short: 3 },
-    Health { lost: 1, short: 1 },
-    Health { lost: 3, short: 3 },
-    Health { first_cut: 2, lost: 3, short: 3 },
+test "routes rank by lost channels, then short ones, then having no fault" {
+  ranked = [
+    (1, Health {}),
+    (2, Health { first_cut: 1 }),
+    (3, Health { short: 1 }),
+    (4, Health { short: 3 }),
+    (5, Health { lost: 1, short: 1 }),
+    (6, Health { lost: 3, short: 3 }),
+    (6, Health { first_cut: 2, lost: 3, short: 3 }),
   ]
-  for i, one in best_first {
-    for j, other in best_first { expect one.is_better_than(other) == (i < j) }
+  for (rank, one) in ranked {
+    for (other_rank, other) in ranked { expect one.is_better_than(other) == (rank < other_rank) }
   }
 }

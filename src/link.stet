@@ -120,7 +120,8 @@ pub fn Link.work_on(edit self, side: Side, work: Work) fails NotOnRoute {
 
   // Nor does it raise more than one on a link that already has faults.
   claim if succeeds and work is :cut(span) {
-    events_between(old @protection, @protection) == events_of_cut(old @protection, side, span)
+    events_between(old @protection, @protection)
+      == events_of_cut(old @protection, @channels.size, side, span)
   }
 
   match side {
