@@ -164,6 +164,13 @@ test "traffic stays on a cut main route if the spare carries nothing" with scena
   })
 }
 
+test "cutting a main route that has lost every channel doesn't move traffic either" with scenarios {
+  with_server([], () => {
+    expect ask("add cards 24 400g\nbend spare 1 40\nbend main 1 40") == ["ok", "ok", "ok"]
+    expect ask("cut main 2\nstatus")[2] == "active=main traffic=lost returns-in=none"
+  })
+}
+
 test "splicing a spare that still carries nothing doesn't move traffic" with scenarios {
   with_server(["--wait", "10s"], () => {
     expect ask("add cards 24 400g\nbend spare 1 40") == ["ok", "ok"]
@@ -177,6 +184,59 @@ test "splicing a spare that still carries nothing doesn't move traffic" with sce
       "cleared route=spare alarm=fiber-cut span=2",
       "raised route=spare alarm=channels-lost",
     ]
+  })
+}
+
+// Call this just after the main route's repair, on a server that has `--wait 10s`.
+fn expect_return_in_ten_seconds(traffic_meanwhile: Str) {
+  wait(9s)
+  expect ask("status")[1].starts_with("active=spare traffic={traffic_meanwhile} returns-in=0.")
+  wait(1s)
+  expect ask("status")[1] == "active=main traffic=good returns-in=none"
+}
+
+test "traffic leaves a cut main route as soon as the spare becomes better" with scenarios {
+  cure = each("bend spare 1 0", "drop cards")
+  with_server(["--wait", "10s"], () => {
+    expect ask("add cards 24 400g\nbend spare 1 40\ncut main 1\n{cure}") == ["ok", "ok", "ok", "ok"]
+    expect ask("status")[1] == "active=spare traffic=good returns-in=none"
+    expect events_after(2) == ["cleared route=spare alarm=channels-lost", "switched route=spare"]
+
+    expect ask("splice main 1\nstatus")[2] == "active=spare traffic=good returns-in=10.000"
+    expect_return_in_ten_seconds("good")
+  })
+}
+
+test "a cut moves traffic to a spare that's only degraded" with scenarios {
+  with_server(["--wait", "10s"], () => {
+    expect ask("add cards 24 400g\nbend spare 1 3\ncut main 2") == ["ok", "ok", "ok"]
+    expect ask("status")[1] == "active=spare traffic=degraded returns-in=none"
+    expect ask("channels")[1].ends_with(" main=none spare=1.46")
+  })
+}
+
+test "a cut moves traffic to a spare that saves one channel of two" with scenarios {
+  with_server(["--wait", "10s"], () => {
+    expect ask("add cards 24 400g\nadd backup 1 100g") == ["ok", "ok"]
+    expect ask("bend spare 1 10\ncut main 2") == ["ok", "ok"]
+    expect ask("status")[1] == "active=spare traffic=lost returns-in=none"
+    expect ask("channels")[1..].map(line => field(line, "spare")) == ["-5.36", "7.29"]
+  })
+}
+
+test "with no channels, a cut moves traffic to a whole spare, however it's bent" with scenarios {
+  with_server(["--wait", "10s"], () => {
+    expect ask("bend spare 1 40\ncut main 1") == ["ok", "ok"]
+    expect ask("status")[1] == "active=spare traffic=good returns-in=none"
+    expect events_after(0) == ["raised route=main alarm=fiber-cut span=1", "switched route=spare"]
+  })
+}
+
+test "traffic that has already left waits in full on a spare that carries nothing" with scenarios {
+  with_server(["--wait", "10s"], () => {
+    expect ask("add cards 24 400g\ncut main 1\nbend spare 1 40") == ["ok", "ok", "ok"]
+    expect ask("splice main 1\nstatus")[2] == "active=spare traffic=lost returns-in=10.000"
+    expect_return_in_ten_seconds("lost")
   })
 }
 
