@@ -73,6 +73,8 @@ The figures are typical ones, and aren't calibrated to any real equipment.
 - A route has a **fault** if it's cut, or if any channel is below its required margin.
 - All traffic moves together, and at once, when the spare is **better**: it loses fewer channels, or on a tie has fewer below their margin, or has no fault while the main route has one. So a spare that loses every channel is no better than a cut main route. Traffic then stays where it is, and needs no wait after the splice.
 
+**A rehearsal can show a longer outage than you'd really have.** Once traffic is on the spare, it stays there until the main route has gone the whole waiting period without a fault, even if the spare fails. If the main route is only degraded, that wait doesn't even begin. Many real protection switches would go back at once.
+
 ## What's proved, and what's tested
 The proofs take the computed margins as given, and are about calls that return. They don't rule out a panic, which would end one connection and leave the link as it was.
 

@@ -240,8 +240,6 @@ test "traffic that has already left waits in full on a spare that carries nothin
   })
 }
 
-// The next three are the examples in NOTES.md's open questions, and change if the owner's answers
-// do.
 test "traffic stays on a cut spare for as long as the main route is degraded" with scenarios {
   with_server([], () => {
     expect ask("add cards 24 400g\nbend main 1 5\ncut spare 1") == ["ok", "ok", "ok"]

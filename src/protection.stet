@@ -64,7 +64,7 @@ pub fn Protection.returns_in(self) -> Duration? {
   if @active is :spare and not @main.has_fault() { @wait_left } else { none }
 }
 
-// A fault on the spare doesn't cut the wait short. That's the first open question in NOTES.md.
+// A fault on the spare doesn't cut the wait short, since SPEC.md asks for the full period.
 fn choose(active: Side, main: Health, spare: Health, wait_left: Duration) -> Side {
   match active {
     :main => if spare.is_better_than(main) { :spare } else { :main }
