@@ -7,9 +7,11 @@ None.
 1. A new channel never pushes an existing one below its margin, on either route. A refused one changes nothing.
 2. No amplifier sends light into a cut fiber.
 3. A single cut raises one alarm, which names the first broken span.
-4. Traffic leaves the main route only for a better spare, and never stays on it when the spare is better. Better means that it loses fewer channels, or loses as many with fewer below their margin, or has no fault while the main route has one.
-5. Once traffic has left, it returns only after the full waiting period passes without a fault on the main route, and then it does return.
+4. With no window open, traffic leaves the main route only for a better spare, and never stays on it when the spare is better. Better means that it loses fewer channels, or loses as many with fewer below their margin, or has no fault while the main route has one.
+5. Once traffic has left, it returns only after the full waiting period passes without a fault on the main route, and then it does return. Time inside a window on the main route doesn't count, and the wait starts afresh at its `end`. No `begin` or `end` brings traffic back sooner.
 6. Channels share an amplifier's power, and together never get more than it has.
+7. A route with an open window never carries traffic, even if the other one fails. `begin` never moves traffic onto a route with a fault. A refused command changes nothing.
+8. The report neither hides nor invents harm. Every moment that a listed channel spends lost or degraded during the count is counted once, and no other. Within a count, nothing lowers a total, and a finished report stays as it is.
 
 ## Other rules
 - Each channel has its own required margin, which applies on both routes. A new channel has to have its own margin too.
@@ -24,6 +26,10 @@ None.
 - All traffic moves together, and routes are compared by counts, even where that gives up one channel to save two.
 - A failed spare doesn't shorten the wait. Traffic stays on it even while the main route is only degraded and could carry it, however long that lasts.
 - A fault on the spare doesn't restart the wait, and nor does a change to the main route that causes no fault. Changing the machine's date doesn't affect it.
+- A window doesn't stop a channel from being added, and it's still judged on both routes.
+- Once traffic is on the spare, `begin main` is accepted even if the spare has a fault.
+- Only the latest report is kept. A `begin` discards the one before, even if that's still `returning`.
+- `worst` takes in whatever a command leaves, however briefly, so it can be `none` beside `lost=0.000`. A name that's added again is judged by its new required margin from then on.
 - Margins are rounded down to 0.01 dB before they're shown or judged.
 - A name is 1 to 32 letters, digits, `-` or `_`, and is kept in lower case.
 - A blank line gets no reply. A connection closes after an hour of silence, or a minute of silence partway through a line.
