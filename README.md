@@ -52,14 +52,25 @@ A command is one line, in either case. The reply is `ok`, or `ok N` followed by 
 | `cut ROUTE SPAN`, `splice ROUTE SPAN` | Cuts a fiber, or mends the cut |
 | `bend ROUTE SPAN LOSS` | Sets a span's extra loss, from 0 (straight) to 40 |
 | `gain ROUTE AMP GAIN` | Sets an amplifier's gain, from 0 to 35 |
-| `status` | The active route, whether traffic is `good`, `degraded` or `lost`, the seconds until it returns, and each route's first broken span |
+| `begin ROUTE`, `end` | Takes a route out of service for a maintenance window, or puts it back |
+| `status` | The active route, whether traffic is `good`, `degraded` or `lost`, the seconds until it returns, and each route's first broken span. While a window is open, a fourth line names its route |
 | `channels` | Each channel's margin on both routes, or `none` where there's no light |
 | `alarms` | Each route's root alarm, if it has one: `fiber-cut`, or else `channels-lost`, or else `low-margin` |
-| `events [AFTER]` | The last 1,000 alarms and switches, or those after a number, with seconds since the start |
+| `events [AFTER]` | The last 1,000 alarms, switches, and beginnings and ends of windows, or those after a number, with seconds since the start |
 | `spans ROUTE`, `amps ROUTE`, `receivers ROUTE` | The fibers, the amplifiers, and each channel's power and signal-to-noise ratio at the far end |
 | `help` | Lists the commands |
 
-The reasons are `usage`, `no-such-span`, `no-such-amp`, `no-such-channel`, `name-taken`, `color-taken` and `too-little-margin`. After `unknown-command`, `line-too-long` (over 256 bytes) or `server-full`, the connection closes.
+The reasons are `usage`, `no-such-span`, `no-such-amp`, `no-such-channel`, `name-taken`, `color-taken`, `too-little-margin`, `window-open`, `route-in-use`, `spare-has-fault` and `no-window`. After `unknown-command`, `line-too-long` (over 256 bytes) or `server-full`, the connection closes.
+
+## Maintenance windows
+`begin ROUTE` opens a window on that route. Until `end`, the other route carries all traffic, even if it fails. The window outlasts its caller's connection, and any caller may end it. Other commands, alarms and shutdowns work on both routes as usual.
+
+`begin` is refused for the first of these that's true:
+- `window-open route=ROUTE`: one is already open, on that route.
+- `route-in-use`: it names the spare, and traffic is there.
+- `spare-has-fault`: it names the main route, traffic is there, and the spare has a fault.
+
+After a window on the main route, the whole wait starts at `end`. After one on the spare, traffic moves at once if the spare is better.
 
 ## The model
     transmitters > amp 1 > span 1 > amp 2 > … > span N > amp N+1 > receivers
@@ -71,7 +82,7 @@ The figures are typical ones, and aren't calibrated to any real equipment.
 - A receiver adds -45 dBm of noise. Noise is measured in 12.5 GHz.
 - A channel's **margin** is its signal-to-noise ratio less 12, 18 or 24 dB, by its rate. Below 0 it's **lost**.
 - A route has a **fault** if it's cut, or if any channel is below its required margin.
-- All traffic moves together, and at once, when the spare is **better**: it loses fewer channels, or on a tie has fewer below their margin, or has no fault while the main route has one. So a spare that loses every channel is no better than a cut main route. Traffic then stays where it is, and needs no wait after the splice.
+- With no window open, all traffic moves together, and at once, when the spare is **better**: it loses fewer channels, or on a tie has fewer below their margin, or has no fault while the main route has one. So a spare that loses every channel is no better than a cut main route. Traffic then stays where it is, and needs no wait after the splice.
 
 **A rehearsal can show a longer outage than you'd really have.** Once traffic is on the spare, it stays there until the main route has gone the whole waiting period without a fault, even if the spare fails. If the main route is only degraded, that wait doesn't even begin. Many real protection switches would go back at once.
 

@@ -6,7 +6,12 @@ import ./route { Side }
 
 pub type Alarm = fiber_cut(span: Int) | channels_lost | low_margin
 
-pub type Event = raised(Side, Alarm) | cleared(Side, Alarm) | switched(to: Side)
+pub type Event =
+  | raised(Side, Alarm)
+  | cleared(Side, Alarm)
+  | switched(to: Side)
+  | began(Side)
+  | ended(Side)
 
 pub fn root_alarm(health: Health) -> Alarm? {
   claim (result is not none) == health.has_fault()
@@ -25,7 +30,7 @@ pub fn root_alarm(health: Health) -> Alarm? {
   none
 }
 
-// What a change has caused, with the alarms before the switch that they explain.
+// What a change has caused, with the alarms and windows before the switch that they explain.
 pub fn events_between(before: Protection, after: Protection) -> List<Event> {
   claim every event: Event {
     result.count(each => each == event) == if has_happened(event, before, after) { 1 } else { 0 }
@@ -33,6 +38,11 @@ pub fn events_between(before: Protection, after: Protection) -> List<Event> {
 
   var events =
     alarm_events(:main, before.main, after.main) + alarm_events(:spare, before.spare, after.spare)
+  if after.window != before.window {
+    if before.window is some(side) { events.push(:ended(side)) }
+    if after.window is some(side) { events.push(:began(side)) }
+  }
+
   if after.active != before.active { events.push(:switched(after.active)) }
   events
 }
@@ -42,6 +52,8 @@ spec fn has_happened(event: Event, before: Protection, after: Protection) -> Boo
     :raised(side, alarm) => alarm_on(side, before) != alarm and alarm_on(side, after) == alarm
     :cleared(side, alarm) => alarm_on(side, before) == alarm and alarm_on(side, after) != alarm
     :switched(side) => before.active != side and after.active == side
+    :began(side) => before.window != side and after.window == side
+    :ended(side) => before.window == side and after.window != side
   }
 }
 
@@ -50,8 +62,8 @@ spec fn alarm_on(side: Side, protection: Protection) -> Alarm? {
 }
 
 // What a cut has to cause, whatever was wrong before. At or beyond an earlier cut, that's nothing.
-// Otherwise its one alarm replaces any that the route had, and it moves the main route's traffic
-// if the spare is whole and can carry at least one channel, or is whole and there are none.
+// Otherwise its one alarm replaces any that the route had. With no window open, it moves the main
+// route's traffic if the spare is whole and either can carry at least one channel or has none.
 pub spec fn events_of_cut(
   before: Protection,
   channel_count: Int,
@@ -64,7 +76,8 @@ pub spec fn events_of_cut(
   cleared: [Event] = if standing is some(alarm) { [:cleared(side, alarm)] } else { [] }
   spare_protects =
     before.spare.first_cut is none and (before.spare.lost < channel_count or channel_count == 0)
-  moves_traffic = side is :main and before.active is :main and spare_protects
+  moves_traffic =
+    side is :main and before.active is :main and before.window is none and spare_protects
   switched: [Event] = if moves_traffic { [:switched(:spare)] } else { [] }
   cleared + [Event.raised(side, :fiber_cut(span))] + switched
 }

@@ -1,18 +1,24 @@
 // Carries out a request, and words its reply.
 import ./admission { Refusal, Shortfall }
 import ./alarms { events_between, events_of_cut }
+import ./protection { BeginRefusal }
 import ./protocol { Request, Verb }
 import ./reports
 import ./state { State }
 
 // Returns the reply, without its last newline.
 pub fn run(edit state: State, request: Request) -> Text {
-  // No command counts as waiting. One that leaves a fault on the main route starts the wait again.
+  // No command counts as waiting. One that leaves a fault or a window on the main route starts the
+  // wait again.
   spec before = old state.link.protection
   claim state.uptime == old state.uptime and state.started == old state.started
   claim state.link.protection.waiting_period == before.waiting_period
   claim state.link.protection.wait_left
-    == if state.link.protection.main.has_fault() { before.waiting_period } else { before.wait_left }
+    == if state.link.protection.main.has_fault() or state.link.protection.window == :main {
+      before.waiting_period
+    } else {
+      before.wait_left
+    }
 
   // So however the main route is repaired, that doesn't itself bring the traffic back.
   claim if before.active is :spare and before.waiting_period > 0s {
@@ -47,6 +53,17 @@ pub fn run(edit state: State, request: Request) -> Text {
 
       "ok"
     }
+    :begin(side) => {
+      state.change_link(link => link.begin(side)) catch refusal {
+        return "err {describe_begin_refusal(refusal)}"
+      }
+
+      "ok"
+    }
+    :end => {
+      state.change_link(link => link.end()) catch _ { return "err no-window" }
+      "ok"
+    }
     :status => listing(reports.status(state.link))
     :alarms => listing(reports.alarms(state.link))
     :events(after) => listing(state.log_after(after).map(reports.log_line))
@@ -64,6 +81,14 @@ fn describe_refusal(refusal: Refusal) -> Text {
     :color_taken(holder) => "color-taken channel={holder}"
     :too_little_margin(Shortfall { channel, side, margin, required }) =>
       "too-little-margin channel={channel} route={side} margin={margin} required={required}"
+  }
+}
+
+fn describe_begin_refusal(refusal: BeginRefusal) -> Text {
+  match refusal {
+    :window_open(side) => "window-open route={side}"
+    :route_in_use => "route-in-use"
+    :spare_has_fault => "spare-has-fault"
   }
 }
 

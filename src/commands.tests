@@ -1,6 +1,6 @@
 // Runs random rehearsals through the commands, and on a model that's written from README.md and
 // NOTES.md. The model shares no code with them: it tracks noise as a ratio, and the wait as the
-// time of the last fault.
+// time of the last fault or window.
 import random
 import ./channel { Channel, Rate }
 import ./link { Link }
@@ -101,7 +101,8 @@ data Model {
   channels: List<Channel> = [],
   is_on_spare: Bool = false,
   now: Duration = 0s,
-  last_fault: Duration = 0s,
+  window: Side? = none,
+  last_fault: Duration = 0s,          // or the last moment of a window on the main route
   alarms: [Text?; 2] = [none, none],  // each route's line in the reply to `alarms`
   events: List<Text> = [],
 }
@@ -133,9 +134,9 @@ fn Model.settle(edit self) {
     if alarm is some(line) { @log(@now, "raised {line}") }
   }
 
-  if @main_has_fault() {
+  if @main_has_fault() or @window == :main {
     @last_fault = @now
-    if not @is_on_spare and @is_spare_better() {
+    if not @is_on_spare and (@window == :main or (@window is none and @is_spare_better())) {
       @is_on_spare = true
       @log(@now, "switched route=spare")
     }
@@ -153,7 +154,7 @@ fn Model.status(self) -> List<Text> {
     else => "lost"
   }
 
-  is_waiting = @is_on_spare and not @main_has_fault()
+  is_waiting = @is_on_spare and not @main_has_fault() and @window is none
   returns_in = if is_waiting { shown_seconds(@last_fault + @waiting_period - @now) } else { "none" }
   var lines: List<Text> = ["active={active} traffic={traffic} returns-in={returns_in}"]
   for side in Side.all {
@@ -162,6 +163,7 @@ fn Model.status(self) -> List<Text> {
     lines.push("route={side} first-broken-span={broken} below-margin={short} lost={lost}")
   }
 
+  if @window is some(side) { lines.push("window={side}") }
   lines
 }
 
@@ -186,6 +188,21 @@ fn Model.add(edit self, new: Channel) -> Text {
   "ok"
 }
 
+fn Model.begin(edit self, side: Side) -> Text {
+  if @window is some(open) { return "err window-open route={open}" }
+  if side is :spare and @is_on_spare { return "err route-in-use" }
+  if side is :main and not @is_on_spare and @alarms[1] is not none { return "err spare-has-fault" }
+  @window = side
+  @log(@now, "began route={side}")
+  "ok"
+}
+
+fn Model.end(edit self) -> Text {
+  side = @window.take() else return "err no-window"
+  @log(@now, "ended route={side}")
+  "ok"
+}
+
 data Step { command: Text, reply: Text = "ok" }
 
 // Takes one random step. Repairs are likelier than damage, so that waits often finish.
@@ -193,7 +210,7 @@ fn Model.take_step(edit self, edit rng: random.Rng) -> Step {
   side = Side.all[rng.below(2)]
   edit plain = @routes[Int(side)]
   index = rng.below(plain.km.size)
-  match rng.below(13) {
+  match rng.below(16) {
     0..=2 => {
       new = Channel {
         name: "c{rng.below(12)}",
@@ -240,6 +257,8 @@ fn Model.take_step(edit self, edit rng: random.Rng) -> Step {
       1 => Step { command: "gain {side} {plain.km.size + 2} 0", reply: "err no-such-amp" }
       else => Step { command: "drop c", reply: "err no-such-channel" }
     }
+    11 => Step { command: "begin {side}", reply: @begin(side) }
+    12 | 13 => Step { command: "end", reply: @end() }
     else => {
       @now += [1s - 1us, 1s, 150s, 299s, 300s - 1us, 300s][rng.below(6)]
 
@@ -347,7 +366,7 @@ fn rehearse(seed: u64, waiting_period: WaitingPeriod) -> List<Text> {
     waiting_period,
   }
 
-  for _ in 0..150 {
+  for _ in 0..200 {
     seen = model.events.size
     step = model.take_step(edit rng)
     model.settle()
@@ -387,6 +406,11 @@ test "a few rehearsals reach every refusal, alarm and switch" {
     "no-such-span",
     "no-such-amp",
     "no-such-channel",
+    "window-open route=main",
+    "window-open route=spare",
+    "route-in-use",
+    "spare-has-fault",
+    "no-window",
     "traffic=degraded",
     "traffic=lost",
     "returns-in=0.001",
@@ -396,6 +420,7 @@ test "a few rehearsals reach every refusal, alarm and switch" {
 
   for side in Side.all {
     expect transcript.contains("switched route={side}")
+    expect transcript.contains("ended route={side}")
     for alarm in ["fiber-cut", "channels-lost", "low-margin"] {
       expect transcript.contains("cleared route={side} alarm={alarm}")
     }

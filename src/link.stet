@@ -4,7 +4,7 @@ import ./alarms { events_between, events_of_cut }
 import ./channel { Channel }
 import ./health { Health, assess }
 import ./optics { Trace, carries_well, trace }
-import ./protection { Protection, WaitingPeriod }
+import ./protection { BeginRefusal, NoWindow, Protection, WaitingPeriod }
 import ./route { NotOnRoute, Route, Side, Work }
 
 pub type Link {
@@ -23,14 +23,14 @@ pub type Link {
   claim @protection.main.fits(@channels.size) and @protection.spare.fits(@channels.size)
 
   // It's the routes as a change leaves them that move traffic, and never a state partway through.
-  claim every method {
+  claim every method except [begin] {
     if old @protection.active is :main and @protection.active is :spare {
       @protection.spare.is_better_than(@protection.main)
     }
   }
 
   // A switch costs a whole wait, so it has to protect something, however the routes are ranked.
-  claim every method {
+  claim every method except [begin] {
     if old @protection.active is :main and @protection.active is :spare {
       is_worth_switching(trace(@main, @channels), trace(@spare, @channels), @channels)
     }
@@ -111,7 +111,7 @@ pub fn Link.work_on(edit self, side: Side, work: Work) fails NotOnRoute {
   spec had_no_fault = not old @protection.main.has_fault() and not old @protection.spare.has_fault()
   claim if succeeds and had_no_fault and work is :cut(span) {
     events_between(old @protection, @protection)
-      == if side is :main and old @protection.active is :main {
+      == if side is :main and old @protection.active is :main and old @protection.window is none {
         [:raised(:main, :fiber_cut(span)), :switched(:spare)]
       } else {
         [:raised(side, :fiber_cut(span))]
@@ -165,14 +165,20 @@ pub fn Link.drop(edit self, name: Str) fails NoSuchChannel {
   reassess(edit @protection, @main, @spare, @channels)
 }
 
+pub fn Link.begin(edit self, side: Side) fails BeginRefusal { @protection.begin(side) }
+
+pub fn Link.end(edit self) fails NoWindow { @protection.end() }
+
 pub fn Link.pass_time(edit self, elapsed: Duration) {
   require elapsed >= 0s
 
   claim @main == old @main and @spare == old @spare and @channels == old @channels
   claim @protection.wait_left >= old @protection.wait_left - elapsed
 
-  // Traffic does return, once the main route has been good for long enough.
-  claim if carries_well(@main, @channels) and elapsed >= old @protection.wait_left {
+  // Traffic does return, once the main route has been good and in service for long enough.
+  claim if carries_well(@main, @channels)
+      and @protection.window != :main
+      and elapsed >= old @protection.wait_left {
     @protection.active is :main
   }
 

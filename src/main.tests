@@ -356,6 +356,19 @@ test "clients that make the same cut at once cause one alarm and one switch" wit
   })
 }
 
+test "of clients that begin or end a window at once, only one does" with scenarios {
+  with_server([], () => {
+    replies = simulate(only: [], () => {
+      begins = tasks.map_index(2, i => ask_as("opener-{i}", "begin main")[0])
+      ends = tasks.map_index(2, i => ask_as("closer-{i}", "end")[0])
+      begins.sorted() + ends.sorted()
+    })
+
+    expect replies == ["err window-open route=main", "ok", "err no-window", "ok"]
+    expect events_after(0) == ["began route=main", "switched route=spare", "ended route=main"]
+  })
+}
+
 test "a mistake in a command leaves the connection open" with scenarios {
   with_server([], () => {
     expect ask("cut main\n\r\ncut main 5\ncut spare 5")
@@ -368,7 +381,8 @@ test "a mistake in a command leaves the connection open" with scenarios {
 test "help lists every command" with scenarios {
   with_server([], () => {
     expect ask("help")[1..].map(line => "{line.cut(' ').0}").join(" ")
-      == "add drop cut splice bend gain status alarms events channels spans amps receivers help"
+      == "add drop cut splice bend gain begin end"
+        + " status alarms events channels spans amps receivers help"
   })
 }
 

@@ -51,3 +51,30 @@ test "with both routes cut, traffic takes whichever is spliced first" {
 }
 
 expect just_repaired(0s).active is :main
+
+test "a window on the main route starts the wait afresh, however short or long it is" {
+  var protection = each(Protection.new(5m), just_repaired())
+  protection.pass_time(5m - 1us)
+  protection.begin(:main)
+  protection.pass_time(each(0s, 1h))
+  expect protection.active is :spare and protection.returns_in() is none
+  protection.end()
+  expect protection.active is :spare and protection.returns_in() == 5m
+}
+
+test "traffic stays on a cut route until the other one's window ends" {
+  (side, main, spare) = each((Side.main, sound, cut), (Side.spare, cut, sound))
+  var protection = Protection.new(0s)
+  protection.begin(side)
+  protection.observe(main, spare)
+  protection.pass_time(1h)
+  expect protection.active != side
+  protection.end()
+  expect protection.active == side
+}
+
+test "begin won't move traffic to a spare with a fault, even if the main route has one too" {
+  var protection = Protection.new(5m)
+  protection.observe(each(sound, degraded), each(degraded, cut))
+  expect protection.begin(:main) fails :spare_has_fault
+}

@@ -7,6 +7,8 @@ pub type Request =
   | add(Channel)
   | drop(Name)
   | work(Side, Work)
+  | begin(Side)
+  | end
   | status
   | alarms
   | events(after: Int)
@@ -23,6 +25,8 @@ pub table Verb | usage: Str {
   splice       | "splice main|spare SPAN"
   bend         | "bend main|spare SPAN LOSS(0..40)"
   gain         | "gain main|spare AMP GAIN(0..35)"
+  begin        | "begin main|spare"
+  end          | "end"
   status       | "status"
   alarms       | "alarms"
   events       | "events [AFTER]"
@@ -53,6 +57,8 @@ fn parse_arguments(verb: Verb, arguments: [Str]) -> Request? {
       :work(try Side.from_name(side), :bend(try number(span), try BendLoss.of(try Db.read(loss))))
     (:gain, [side, amp, gain]) =>
       :work(try Side.from_name(side), :gain(try number(amp), try Gain.of(try Db.read(gain))))
+    (:begin, [side]) => :begin(try Side.from_name(side))
+    (:end, []) => :end
     (:status, []) => :status
     (:alarms, []) => :alarms
     (:events, []) => :events(0)

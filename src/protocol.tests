@@ -18,6 +18,9 @@ expect parse("bend main 2 {each("-0.01", "40.01", "1.005", "nan", "1e400")}") fa
 expect parse("gain spare 1 17.25") == :work(:spare, :gain(1, 17.25))
 expect parse("gain spare 1 {each("-1", "35.01")}") fails :bad_arguments(:gain)
 
+expect parse("BEGIN Spare") == :begin(:spare)
+expect parse(each("begin", "begin north")) fails :bad_arguments(:begin)
+
 expect parse("add Cards 7 400G")
   == :add(Channel { name: "cards", color: 7, rate: :gigabits_400, required_margin: 3, power: 2 })
 
@@ -48,6 +51,8 @@ test "a word too many is refused" {
     "splice main 1",
     "bend main 1 2",
     "gain main 1 2",
+    "begin main",
+    "end",
     "status",
     "alarms",
     "events 1",

@@ -20,6 +20,7 @@ pub fn status(link: Link) -> List<Text> {
     )
   }
 
+  if link.protection.window is some(side) { lines.push("window={side}") }
   lines
 }
 
@@ -32,6 +33,8 @@ pub fn log_line(entry: LogEntry) -> Text {
     :raised(side, alarm) => "raised {describe_alarm(side, alarm)}"
     :cleared(side, alarm) => "cleared {describe_alarm(side, alarm)}"
     :switched(side) => "switched route={side}"
+    :began(side) => "began route={side}"
+    :ended(side) => "ended route={side}"
   }
 
   "number={entry.number} at={seconds(entry.at)} event={what}"

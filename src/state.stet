@@ -40,20 +40,17 @@ pub fn State.catch_up(edit self, now: MonotonicTime) {
   claim @link.main == old @link.main and @link.spare == old @link.spare
   claim @link.channels == old @link.channels
 
-  // The wait loses exactly the time since the last call, unless the main route has a fault.
+  // The wait loses exactly the time since the last call, unless the main route has a fault or a
+  // window.
   spec before = old @link.protection
   spec elapsed = now - old @started - old @uptime
+  spec is_held = before.main.has_fault() or before.window == :main
   claim @link.protection.wait_left
-    == if before.main.has_fault() {
-      before.waiting_period
-    } else {
-      max(before.wait_left - elapsed, 0s)
-    }
+    == if is_held { before.waiting_period } else { max(before.wait_left - elapsed, 0s) }
 
   // Traffic returns exactly when that time covers the rest of the wait, and time alone never moves
   // it away.
-  spec is_due =
-    before.active is :spare and not before.main.has_fault() and elapsed >= before.wait_left
+  spec is_due = before.active is :spare and not is_held and elapsed >= before.wait_left
   claim @link.protection.active == if is_due { :main } else { before.active }
 
   // The return is all that's logged, and it has the time that it was due.
