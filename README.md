@@ -57,6 +57,7 @@ A command is one line, in either case. The reply is `ok`, or `ok N` followed by 
 | `channels` | Each channel's margin on both routes, or `none` where there's no light |
 | `alarms` | Each route's root alarm, if it has one: `fiber-cut`, or else `channels-lost`, or else `low-margin` |
 | `events [AFTER]` | The last 1,000 alarms, switches, and beginnings and ends of windows, or those after a number, with seconds since the start |
+| `report` | What the latest window cost each channel |
 | `spans ROUTE`, `amps ROUTE`, `receivers ROUTE` | The fibers, the amplifiers, and each channel's power and signal-to-noise ratio at the far end |
 | `help` | Lists the commands |
 
@@ -71,6 +72,20 @@ The reasons are `usage`, `no-such-span`, `no-such-amp`, `no-such-channel`, `name
 - `spare-has-fault`: it names the main route, traffic is there, and the spare has a fault.
 
 After a window on the main route, the whole wait starts at `end`. After one on the spare, traffic moves at once if the spare is better.
+
+`report` answers `ok 0` before the first window, and otherwise gives the latest one's count. Here the spare was bent by mistake during work on the main route:
+
+    > report
+    ok 3
+    route=main state=open length=8.000 switches=1
+    channel=cards lost=4.000 degraded=2.000 worst=-5.36
+    channel=backup lost=0.000 degraded=0.000 worst=7.29
+
+A count starts once `begin` has moved any traffic. It's `open` until `end`, `returning` until traffic is on the main route, and then `finished`, after which it doesn't change. `switches` includes the one at `begin`, and the return.
+
+Each channel is judged on whichever route carries the traffic. `lost` is its time with no light or a margin below 0, and `degraded` is the rest of its time below its required margin. `worst` is its lowest margin, or `none` if it ever had no light. Times are summed exactly, and shown in seconds, rounded up to a millisecond.
+
+The lines are in the order of adding. A dropped channel keeps its line, which goes on if its name is added again. Only a count's first 1,000 names get a line.
 
 ## The model
     transmitters > amp 1 > span 1 > amp 2 > … > span N > amp N+1 > receivers

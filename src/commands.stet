@@ -67,6 +67,7 @@ pub fn run(edit state: State, request: Request) -> Text {
     :status => listing(reports.status(state.link))
     :alarms => listing(reports.alarms(state.link))
     :events(after) => listing(state.log_after(after).map(reports.log_line))
+    :report => listing(state.count.map(reports.report) else [])
     :channels => listing(reports.channels(state.link))
     :spans(side) => listing(reports.spans(state.link.route(side)))
     :amps(side) => listing(reports.amps(state.link, side))

@@ -1,6 +1,6 @@
 // Runs random rehearsals through the commands, and on a model that's written from README.md and
 // NOTES.md. The model shares no code with them: it tracks noise as a ratio, and the wait as the
-// time of the last fault or window.
+// time of the last fault or window. It works out each report afresh from the count's history.
 import random
 import ./channel { Channel, Rate }
 import ./link { Link }
@@ -95,6 +95,31 @@ fn ModelRoute.alarm(self, channels: [Channel]) -> Text? {
   if @count_short(channels) > 0 { "low-margin" } else { none }
 }
 
+// How a step or a return left the traffic. There are no margins if its route is cut.
+data Snapshot { at: Duration, channels: List<Channel>, margins: List<F64>? }
+
+data ModelCount {
+  side: Side,
+  history: List<Snapshot> = [],
+  switches: Int = 0,
+  is_finished: Bool = false,
+}
+
+fn ModelCount.line(self, name: Str) -> Text {
+  var lost = 0s, degraded = 0s, worst = F64.infinity()
+  for i, snapshot in @history {
+    index = snapshot.channels.find_where(channel => channel.name == name) else continue
+    margin = snapshot.margins.map(all => all[index]) else (-F64.infinity())
+    lasted = (@history.get(i + 1)?.at else snapshot.at) - snapshot.at
+    worst = min(worst, margin)
+    if margin < 0.0 { lost += lasted }
+    if 0.0 <= margin < F64(snapshot.channels[index].required_margin) { degraded += lasted }
+  }
+
+  shown = if worst == -F64.infinity() { "none" } else { "{rounded_down(worst)}" }
+  "channel={name} lost={shown_seconds(lost)} degraded={shown_seconds(degraded)} worst={shown}"
+}
+
 data Model {
   routes: [ModelRoute; 2],
   waiting_period: Duration,
@@ -105,6 +130,7 @@ data Model {
   last_fault: Duration = 0s,          // or the last moment of a window on the main route
   alarms: [Text?; 2] = [none, none],  // each route's line in the reply to `alarms`
   events: List<Text> = [],
+  count: ModelCount? = none,
 }
 
 fn Model.main_has_fault(self) -> Bool { @routes[0].trouble(@channels) != (0, 0, false) }
@@ -125,6 +151,23 @@ fn Model.log(edit self, at: Duration, event: Str) {
   @events.push("number={@events.size + 1} at={shown_seconds(at)} event={event}")
 }
 
+fn Model.take_snapshot(edit self, at: Duration) {
+  edit count = @count else return
+  if count.is_finished { return }
+
+  plain = @routes[if @is_on_spare { 1 } else { 0 }]
+  margins = if plain.cuts.has(true) { none } else { some(plain.margins(@channels)) }
+  count.history.push(Snapshot { at, channels: @channels, margins })
+  count.is_finished = @window is none and not @is_on_spare
+}
+
+fn Model.switch(edit self, at: Duration, to: Side) {
+  @is_on_spare = to is :spare
+  @log(at, "switched route={to}")
+  if edit @count is some(count) and not count.is_finished { count.switches += 1 }
+  @take_snapshot(at)
+}
+
 fn Model.settle(edit self) {
   for side in Side.all {
     alarm = @routes[Int(side)].alarm(@channels).map(kind => "route={side} alarm={kind}")
@@ -137,13 +180,33 @@ fn Model.settle(edit self) {
   if @main_has_fault() or @window == :main {
     @last_fault = @now
     if not @is_on_spare and (@window == :main or (@window is none and @is_spare_better())) {
-      @is_on_spare = true
-      @log(@now, "switched route=spare")
+      @switch(@now, :spare)
     }
   } else if @is_on_spare and @now - @last_fault >= @waiting_period {
-    @is_on_spare = false
-    @log(@last_fault + @waiting_period, "switched route=main")
+    @switch(@last_fault + @waiting_period, :main)
   }
+
+  @take_snapshot(@now)
+}
+
+fn Model.report(self) -> List<Text> {
+  count = @count else return []
+  var names = List<Text>()
+  for snapshot in count.history {
+    for channel in snapshot.channels { names.push_unique(channel.name) }
+  }
+
+  stage = if count.is_finished {
+    "finished"
+  } else if @window is none {
+    "returning"
+  } else {
+    "open"
+  }
+
+  length = shown_seconds(count.history[count.history.size - 1].at - count.history[0].at)
+  ["route={count.side} state={stage} length={length} switches={count.switches}"]
+    + names.map(name => count.line(name))
 }
 
 fn Model.status(self) -> List<Text> {
@@ -193,6 +256,7 @@ fn Model.begin(edit self, side: Side) -> Text {
   if side is :spare and @is_on_spare { return "err route-in-use" }
   if side is :main and not @is_on_spare and @alarms[1] is not none { return "err spare-has-fault" }
   @window = side
+  @count = ModelCount { side }
   @log(@now, "began route={side}")
   "ok"
 }
@@ -356,7 +420,7 @@ fn Model.channel_line(self, index: Size) -> Text {
     + " required={shown.required_margin} main={margins[0]} spare={margins[1]}"
 }
 
-// Returns every reply to a step, every status and every event.
+// Returns every reply to a step, every status, every report and every event.
 fn rehearse(seed: u64, waiting_period: WaitingPeriod) -> List<Text> {
   var rng = random.new(seed), transcript = List<Text>()
   var state =
@@ -377,6 +441,7 @@ fn rehearse(seed: u64, waiting_period: WaitingPeriod) -> List<Text> {
     expect list(edit state, "status") == model.status()
     expect list(edit state, "alarms") == model.alarms.filter_map(alarm => alarm)
     expect list(edit state, "events {seen}") == model.events[seen..]
+    expect list(edit state, "report") == model.report()
     expect list(edit state, "channels")
       == List.filled_by(model.channels.size, i => model.channel_line(i))
     for side in Side.all {
@@ -385,7 +450,7 @@ fn rehearse(seed: u64, waiting_period: WaitingPeriod) -> List<Text> {
       compare_receivers(list(edit state, "receivers {side}"), plain, model.channels)
     }
 
-    transcript += [step.reply, model.status()[0]]
+    transcript += [step.reply, model.status()[0]] + model.report()
   }
 
   expect list(edit state, "events") == model.events
@@ -397,7 +462,7 @@ test "the server agrees with the model through any rehearsal" (seed: u64) { _ = 
 test "it also agrees when there's no waiting period" (seed: u64) { _ = rehearse(seed, 0s) }
 
 test "a few rehearsals reach every refusal, alarm and switch" {
-  transcript = List.filled_by(10, seed => rehearse(u64(seed), 5m).join("\n")).join("\n")
+  transcript = List.filled_by(30, seed => rehearse(u64(seed), 5m).join("\n")).join("\n")
   for words in [
     "name-taken",
     "color-taken",
@@ -414,6 +479,12 @@ test "a few rehearsals reach every refusal, alarm and switch" {
     "traffic=degraded",
     "traffic=lost",
     "returns-in=0.001",
+    "route=main state=finished",
+    "route=spare state=returning",
+    "lost=1.000",
+    "degraded=1.000",
+    "worst=none",
+    "worst=-",
   ] {
     expect transcript.contains(words)
   }

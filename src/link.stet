@@ -6,6 +6,7 @@ import ./health { Health, assess }
 import ./optics { Trace, carries_well, trace }
 import ./protection { BeginRefusal, NoWindow, Protection, WaitingPeriod }
 import ./route { NotOnRoute, Route, Side, Work }
+import ./units { Db }
 
 pub type Link {
   pub readonly main: Route,
@@ -91,6 +92,12 @@ pub fn Link.health(self, side: Side) -> Health {
     :main => @protection.main
     :spare => @protection.spare
   }
+}
+
+// Each channel's margin on the route that carries the traffic, or none if it has no light there.
+pub fn Link.traffic_margins(self) -> List<Db?> {
+  traced = trace(@route(@protection.active), @channels)
+  List.filled_by(@channels.size, index => traced.margin(index))
 }
 
 pub fn Link.work_on(edit self, side: Side, work: Work) fails NotOnRoute {

@@ -382,7 +382,7 @@ test "help lists every command" with scenarios {
   with_server([], () => {
     expect ask("help")[1..].map(line => "{line.cut(' ').0}").join(" ")
       == "add drop cut splice bend gain begin end"
-        + " status alarms events channels spans amps receivers help"
+        + " status alarms events report channels spans amps receivers help"
   })
 }
 

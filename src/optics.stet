@@ -34,6 +34,8 @@ pub data Reception { power: Db, snr: Db, margin: Db }
 // `received` has an item for each channel, or is none if no light gets through.
 pub data Trace { amps: List<Amp>, received: List<Reception>? }
 
+pub fn Trace.margin(self, index: Size) -> Db? { (try @received)[index].margin }
+
 pub fn trace(route: Route, channels: [Channel]) -> Trace {
   claim result.amps.size == route.gains.size
 

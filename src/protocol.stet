@@ -12,6 +12,7 @@ pub type Request =
   | status
   | alarms
   | events(after: Int)
+  | report
   | channels
   | spans(Side)
   | amps(Side)
@@ -30,6 +31,7 @@ pub table Verb | usage: Str {
   status       | "status"
   alarms       | "alarms"
   events       | "events [AFTER]"
+  report       | "report"
   channels     | "channels"
   spans        | "spans main|spare"
   amps         | "amps main|spare"
@@ -63,6 +65,7 @@ fn parse_arguments(verb: Verb, arguments: [Str]) -> Request? {
     (:alarms, []) => :alarms
     (:events, []) => :events(0)
     (:events, [after]) => :events(try number(after))
+    (:report, []) => :report
     (:channels, []) => :channels
     (:spans, [side]) => :spans(try Side.from_name(side))
     (:amps, [side]) => :amps(try Side.from_name(side))

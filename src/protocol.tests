@@ -56,6 +56,7 @@ test "a word too many is refused" {
     "status",
     "alarms",
     "events 1",
+    "report",
     "channels",
     "spans main",
     "amps main",

@@ -1,8 +1,9 @@
 // The lines that callers read. Each is a row of key=value pairs.
 import ./alarms { Alarm, root_alarm }
+import ./count { Count }
 import ./health { Health }
 import ./link { Link }
-import ./optics { Amp, Trace }
+import ./optics { Amp }
 import ./route { Route, Side }
 import ./state { LogEntry }
 import ./units { Db }
@@ -40,6 +41,21 @@ pub fn log_line(entry: LogEntry) -> Text {
   "number={entry.number} at={seconds(entry.at)} event={what}"
 }
 
+pub fn report(count: Count) -> List<Text> {
+  var lines: List<Text> = [
+    "route={count.side} state={count.stage} length={seconds(count.length)}"
+      + " switches={count.switches}",
+  ]
+  for name, cost in count.costs.value {
+    lines.push(
+      "channel={name} lost={seconds(cost.lost)} degraded={seconds(cost.degraded)}"
+        + " worst={figure(cost.worst)}"
+    )
+  }
+
+  lines
+}
+
 pub fn channels(link: Link) -> List<Text> {
   main = optics.trace(link.main, link.channels)
   spare = optics.trace(link.spare, link.channels)
@@ -47,7 +63,7 @@ pub fn channels(link: Link) -> List<Text> {
     channel = link.channels[index]
     "channel={channel.name} color={channel.color} rate={channel.rate.label}"
       + " required={channel.required_margin}"
-      + " main={figure(margin(main, index))} spare={figure(margin(spare, index))}"
+      + " main={figure(main.margin(index))} spare={figure(spare.margin(index))}"
   })
 }
 
@@ -108,8 +124,6 @@ fn describe_amp(amp: Amp) -> Text {
     :dark => "state=dark"
   }
 }
-
-fn margin(traced: Trace, index: Size) -> Db? { (try traced.received)[index].margin }
 
 // There's no figure where there's no light.
 fn figure(value: Db?) -> Text { "{value else return "none"}" }

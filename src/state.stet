@@ -2,7 +2,9 @@
 // state stays as it was and the other connections carry on.
 import shared_state { Queue, SharedState, Visitor }
 import ./alarms { Event }
+import ./count { Count }
 import ./link { Link }
+import ./protection { Protection }
 
 const max_log_size = 1000
 
@@ -11,11 +13,13 @@ pub shared port Shared = SharedState<State>
 // `at` is the time since the server started.
 pub data LogEntry { number: Int, at: Duration, event: Event }
 
-// Other modules can only change the link through `change_link`, so no event misses the log.
+// Other modules can only change the link through `change_link`, so the log and the count miss
+// nothing.
 pub type State {
   pub readonly link: Link,
   pub readonly started: MonotonicTime,
   pub readonly uptime: Duration = 0s,
+  pub readonly count: Count? = none,  // for the latest window
   log: Queue<LogEntry> = Queue(),
   last_number: Int = 0,
 
@@ -59,7 +63,7 @@ pub fn State.catch_up(edit self, now: MonotonicTime) {
 
   uptime = now - @started
 
-  // Stop at the end of the wait, so that the return is logged with the time that it was due.
+  // Stop at the end of the wait, so that the return is logged and counted when it was due.
   if @link.protection.returns_in() is some(wait) and wait <= uptime - @uptime { @pass_time(wait) }
   @pass_time(uptime - @uptime)
 }
@@ -68,12 +72,26 @@ fn State.pass_time(edit self, elapsed: Duration) {
   require elapsed >= 0s
 
   @uptime += elapsed
-  @change_link(link => link.pass_time(elapsed))
+  if edit @count is some(count) { count.pass_time(@link, elapsed) }
+
+  before = @link.protection
+  @link.pass_time(elapsed)
+  if @link.protection.active != before.active { @note_change(before) }
 }
 
 pub fn State.change_link<E>(edit self, change: fn(edit Link) fails E) fails E {
   before = @link.protection
   change(edit @link)
+  @note_change(before)
+}
+
+// Logs and counts what a command or a return has done.
+fn State.note_change(edit self, before: Protection) {
+  if before.window is none and @link.protection.window is some(side) { @count = Count.new(side) }
+  if edit @count is some(count) {
+    count.observe(@link, @link.protection.active != before.active)
+  }
+
   for event in alarms.events_between(before, @link.protection) { @record(event) }
 }
 

@@ -14,7 +14,7 @@ pub const options: listener.Options = listener.Options {
   read_timeout: 60s,
   shutdown_timeout: 4s,
   files_per_connection: 0,
-  memory_per_connection: 256 << 10,  // for the longest reply, which is the whole event log
+  memory_per_connection: 256 << 10,  // for the longest reply, a full event log or report
   limits: tasks.Limits { cpu: :per_slice(10s), memory: 2 << 20 },
 }
 
