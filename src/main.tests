@@ -369,6 +369,26 @@ test "of clients that begin or end a window at once, only one does" with scenari
   })
 }
 
+test "a window outlasts its caller, and another caller can end it" with scenarios {
+  with_server([], () => {
+    expect ask("add cards 24 400g\nbegin spare\ncut spare 2") == ["ok", "ok", "ok"]
+    close("operator")
+    move_clock(1h)  // Setting the date doesn't lengthen the count.
+    wait(5s)
+    expect ask_as("other", "end") == ["ok"]
+    report = ask_as("other", "report")
+    expect report[1].starts_with("route=spare state=finished length=5.")
+    expect report[2..] == ["channel=cards lost=0.000 degraded=0.000 worst=6.36"]
+  })
+}
+
+test "begin, end and report say how they're used" with scenarios {
+  with_server([], () => {
+    expect ask("begin\nend main\nreport 1")
+      == ["err usage begin main|spare", "err usage end", "err usage report"]
+  })
+}
+
 test "a mistake in a command leaves the connection open" with scenarios {
   with_server([], () => {
     expect ask("cut main\n\r\ncut main 5\ncut spare 5")

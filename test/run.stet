@@ -63,6 +63,22 @@ fn overflow_the_log(edit client: Connection) {
   check(ask(edit client, "alarms") == ["ok 0"], "every cut is spliced")
 }
 
+fn overflow_the_report(edit client: Connection) {
+  for change in ["begin main", "cut spare 32", "drop c48"] { order(edit client, change) }
+  for number in 49..=1001 {
+    order(edit client, "add {number.zero_pad(32)} 48 100g")
+    order(edit client, "drop {number.zero_pad(32)}")
+  }
+
+  order(edit client, "end")
+  _ = tasks.sleep(1s)
+  report = ask(edit client, "report")
+  check(report[0] == "ok 1001", "a full report")
+  check(report[1].starts_with("route=main state=finished"), "the return finishes the count")
+  check(report[1001].starts_with("channel={1000.zero_pad(32)} "), "the last name with a line")
+  check(report[2..].all(line => line.ends_with(" worst=none")), "every channel was dark")
+}
+
 fn main() {
   program = Env.get("PROGRAM") else panic("PROGRAM isn't set")
   port = settings.port("PORT") else panic("PORT isn't set")
@@ -92,6 +108,7 @@ fn main() {
     i => with_client(port, client => cut_repeatedly(edit client, i % 32 + 1)),
   )
   with_client(port, overflow_the_log)
+  with_client(port, overflow_the_report)
 
   check(exec.stop(server, :term, 10s) is :exited(0), "a clean stop")
 }

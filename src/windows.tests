@@ -1,0 +1,229 @@
+// Whole maintenance jobs on the default routes. Commands take no time here, so the times are exact.
+import ./commands
+import ./link { Link }
+import ./protection { WaitingPeriod }
+import ./protocol
+import ./route { Route }
+import ./state { State }
+
+const cards = "add cards 24 400g"
+const backup = "add backup 1 100g"
+
+fn new_state(waiting_period: WaitingPeriod = 10s) -> State {
+  link = Link.new(Route.new([80, 70, 85, 75]), Route.new([90, 85, 95, 80, 90]), waiting_period)
+  State.new(link, MonotonicTime.distant_past())
+}
+
+fn State.wait(edit self, time: Duration) { @catch_up(@started + @uptime + time) }
+
+fn State.ask(edit self, command: Str) -> List<Text> {
+  commands.run(edit self, protocol.parse(command)).lines().map(line => "{line}")
+}
+
+fn State.order(edit self, changes: [Str]) {
+  for change in changes { expect @ask(change) == ["ok"] }
+}
+
+fn State.shows(edit self) -> Text { @ask("status")[1] }
+
+fn State.events(edit self) -> List<Text> {
+  @ask("events")[1..].map(line => "{line.cut_text("event=").1 else panic("it has one")}")
+}
+
+test "a clean job costs nothing, and its finished report stays as it is" {
+  var state = new_state()
+  state.order([cards])
+  expect state.ask("report") == ["ok 0"]
+  state.order(["begin main"])
+  state.wait(2s)
+  state.order(["cut main 2"])
+  state.wait(3s)
+  state.order(["splice main 2"])
+  state.wait(25s)
+  status = state.ask("status")
+  expect status[..2] == ["ok 4", "active=spare traffic=good returns-in=none"]
+  expect status[4] == "window=main"
+
+  state.order(["end"])
+  expect state.ask("status")[..2] == ["ok 3", "active=spare traffic=good returns-in=10.000"]
+  state.wait(15s)
+  report = state.ask("report")
+  expect report == [
+    "ok 2",
+    "route=main state=finished length=40.000 switches=2",
+    "channel=cards lost=0.000 degraded=0.000 worst=3.84",
+  ]
+  expect state.events() == [
+    "began route=main",
+    "switched route=spare",
+    "raised route=main alarm=fiber-cut span=2",
+    "cleared route=main alarm=fiber-cut span=2",
+    "ended route=main",
+    "switched route=main",
+  ]
+
+  state.order(["cut main 1", "cut spare 1", backup])
+  state.wait(5s)
+  expect state.ask("report") == report
+}
+
+test "a refusal leaves the report alone" {
+  var state = new_state()
+  state.order([cards])
+  expect state.ask("end") == ["err no-window"]
+  state.order(["bend spare 1 3"])
+  expect state.ask("begin main") == ["err spare-has-fault"]
+  state.order(["begin spare"])
+  expect state.ask("begin main") == ["err window-open route=spare"]
+  expect state.ask("begin spare") == ["err window-open route=spare"]
+  state.order(["bend spare 1 0", "end", "cut main 1"])
+  expect state.ask("begin spare") == ["err route-in-use"]
+  expect state.ask("report")[1..] == [
+    "route=spare state=finished length=0.000 switches=0",
+    "channel=cards lost=0.000 degraded=0.000 worst=6.36",
+  ]
+}
+
+test "handling the wrong fiber is counted against each channel that it hurts" {
+  var state = new_state()
+  state.order([cards, backup, "begin main"])
+  state.wait(1s)
+  state.order(["bend spare 1 3"])
+  state.wait(2s)
+  state.order(["bend spare 1 10"])
+  state.wait(4s)
+  expect state.shows() == "active=spare traffic=lost returns-in=none"
+  state.order(["bend spare 1 0"])
+  state.wait(1s)
+  expect state.ask("report")[1..] == [
+    "route=main state=open length=8.000 switches=1",
+    "channel=cards lost=4.000 degraded=2.000 worst=-5.36",
+    "channel=backup lost=0.000 degraded=0.000 worst=7.29",
+  ]
+
+  state.order(["cut spare 3"])
+  state.wait(5s)
+  state.order(["splice spare 3"])
+  expect state.ask("report")[2..] == [
+    "channel=cards lost=9.000 degraded=2.000 worst=none",
+    "channel=backup lost=5.000 degraded=0.000 worst=none",
+  ]
+}
+
+test "a cut on the main route loses traffic until work on the spare ends" {
+  var state = new_state()
+  state.order([cards, "begin spare"])
+  state.wait(1s)
+  state.order(["cut main 1"])
+  expect state.shows() == "active=main traffic=lost returns-in=none"
+  state.wait(4s)
+  state.order(["end"])
+  expect state.shows() == "active=spare traffic=good returns-in=none"
+  expect state.ask("report")[1] == "route=spare state=returning length=5.000 switches=1"
+  expect state.events() == [
+    "began route=spare",
+    "raised route=main alarm=fiber-cut span=1",
+    "ended route=spare",
+    "switched route=spare",
+  ]
+
+  state.wait(2s)
+  state.order(["splice main 1"])
+  state.wait(20s)
+  expect state.ask("report")[1..] == [
+    "route=spare state=finished length=17.000 switches=2",
+    "channel=cards lost=4.000 degraded=0.000 worst=none",
+  ]
+}
+
+test "a window during a wait starts both the wait and the count afresh" {
+  var state = new_state()
+  state.order([cards, "cut main 1", "splice main 1", "bend spare 1 3"])
+  state.wait(8s)
+  state.order(["begin main"])
+  state.wait(20s)
+  state.order(["end"])
+  state.wait(6s)
+  expect state.ask("report")[1..] == [
+    "route=main state=returning length=26.000 switches=0",
+    "channel=cards lost=0.000 degraded=26.000 worst=1.46",
+  ]
+
+  state.order(["begin main"])
+  state.wait(1s)
+  state.order(["end"])
+  expect state.shows() == "active=spare traffic=degraded returns-in=10.000"
+  state.wait(10s)
+  expect state.ask("report")[1..] == [
+    "route=main state=finished length=11.000 switches=1",
+    "channel=cards lost=0.000 degraded=11.000 worst=1.46",
+  ]
+}
+
+test "channels come and go during a count" {
+  var state = new_state()
+  state.order([cards, backup, "begin spare", "cut main 1"])
+  state.wait(3s)
+  state.order(["drop cards"])
+  state.wait(2s)
+  state.order(["splice main 1", "add video 30 100g", cards, "bend main 2 8"])
+  state.wait(4s)
+  state.order(["end"])
+  expect state.ask("report")[1..] == [
+    "route=spare state=returning length=9.000 switches=1",
+    "channel=cards lost=3.000 degraded=4.000 worst=none",
+    "channel=backup lost=5.000 degraded=0.000 worst=none",
+    "channel=video lost=0.000 degraded=0.000 worst=12.42",
+  ]
+}
+
+test "a new channel is still judged on a route that has a window" {
+  var state = new_state()
+  state.order([cards, "begin spare", "bend spare 1 3"])
+  expect state.ask(backup)
+    == ["err too-little-margin channel=cards route=spare margin=1.46 required=3.00"]
+  state.order(["bend spare 1 0", "cut spare 2", backup])
+  state.wait(5s)
+  state.order(["end"])
+  expect state.ask("report")[1..] == [
+    "route=spare state=finished length=5.000 switches=0",
+    "channel=cards lost=0.000 degraded=0.000 worst=6.36",
+    "channel=backup lost=0.000 degraded=0.000 worst=18.59",
+  ]
+}
+
+test "with no waiting period, traffic returns at the end of the window" {
+  var state = new_state(0s)
+  state.order(["begin main"])
+  state.wait(5s)
+  expect state.shows() == "active=spare traffic=good returns-in=none"
+  state.order(["end"])
+  expect state.shows() == "active=main traffic=good returns-in=none"
+  expect state.ask("report") == ["ok 1", "route=main state=finished length=5.000 switches=2"]
+  expect state.events()
+    == ["began route=main", "switched route=spare", "ended route=main", "switched route=main"]
+}
+
+test "the last return counts toward the worst margin" {
+  var state = new_state()
+  state.order(["add cards 24 400g 0", "begin main", "bend main 1 5", "end"])
+  expect state.ask("report")[2].ends_with(" worst=3.84")
+  state.wait(1h)
+  state.order(["bend main 1 0"])
+  expect state.ask("report")[2] == "channel=cards lost=0.000 degraded=0.000 worst=2.45"
+}
+
+test "asking more often doesn't change the times" {
+  var state = new_state(1ms)
+  state.order([cards, "begin main", "cut spare 1", "end"])
+  times = each(1, 3, 3000)
+  for _ in 0..times {
+    state.wait(3ms / times)
+    _ = state.ask("report")
+  }
+
+  expect state.ask("report")[1..] == [
+    "route=main state=finished length=0.001 switches=2",
+    "channel=cards lost=0.001 degraded=0.000 worst=none",
+  ]
+}
