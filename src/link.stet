@@ -31,6 +31,10 @@ pub type Link {
   }
 
   // A switch costs a whole wait, so it has to protect something, however the routes are ranked.
+  // The first claim covers a switch that a window on the spare is holding back.
+  claim if @protection.spare.is_better_than(@protection.main) {
+    is_worth_switching(trace(@main, @channels), trace(@spare, @channels), @channels)
+  }
   claim every method except [begin] {
     if old @protection.active is :main and @protection.active is :spare {
       is_worth_switching(trace(@main, @channels), trace(@spare, @channels), @channels)
@@ -47,6 +51,9 @@ pub type Link {
   // No command shortens the wait.
   claim every method except [pass_time] { @protection.wait_left >= old @protection.wait_left }
   claim every method { @protection.waiting_period == old @protection.waiting_period }
+
+  // Nothing else opens or closes a window.
+  claim every method except [begin, end] { @protection.window == old @protection.window }
 
   // No two channels have the same name or the same color.
   claim every i in 0..@channels.size {
@@ -172,9 +179,59 @@ pub fn Link.drop(edit self, name: Str) fails NoSuchChannel {
   reassess(edit @protection, @main, @spare, @channels)
 }
 
-pub fn Link.begin(edit self, side: Side) fails BeginRefusal { @protection.begin(side) }
+pub fn Link.begin(edit self, side: Side) fails BeginRefusal {
+  claim @main == old @main and @spare == old @spare and @channels == old @channels
+  claim if fails { identical(self, old self) }
 
-pub fn Link.end(edit self) fails NoWindow { @protection.end() }
+  // It's refused for the first reason that's true, and for no other.
+  spec before = old @protection
+  spec has_to_move = before.active == side
+  claim succeeds
+    == (before.window is none
+      and if has_to_move { side is :main and carries_well(@spare, @channels) })
+  claim if fails refusal {
+    match refusal {
+      :window_open(open) => before.window == open
+      :route_in_use => before.window is none and side is :spare
+      :spare_has_fault => before.window is none and side is :main
+    }
+  }
+
+  claim if succeeds { @protection.window == side }
+  claim if succeeds {
+    events_between(before, @protection)
+      == if has_to_move { [:began(side), :switched(:spare)] } else { [:began(side)] }
+  }
+
+  // Planned work never begins by putting a channel below its margin.
+  claim if @protection.active != before.active {
+    carries_well(@route(@protection.active), @channels)
+  }
+
+  @protection.begin(side)
+}
+
+pub fn Link.end(edit self) fails NoWindow {
+  claim @main == old @main and @spare == old @spare and @channels == old @channels
+  claim if fails { identical(self, old self) }
+
+  spec before = old @protection
+  claim succeeds == (before.window is not none)
+  claim @protection.window is none
+
+  // The main route still owes its whole wait. The spare is used at once if it's better.
+  claim if before.window == :main { @protection.wait_left == before.waiting_period }
+  claim if before.window == :spare {
+    (@protection.active is :spare) == before.spare.is_better_than(before.main)
+  }
+
+  claim if before.window is some(side) {
+    events_between(before, @protection)
+      == if @protection.active == side { [:ended(side), :switched(side)] } else { [:ended(side)] }
+  }
+
+  @protection.end()
+}
 
 pub fn Link.pass_time(edit self, elapsed: Duration) {
   require elapsed >= 0s
@@ -193,7 +250,7 @@ pub fn Link.pass_time(edit self, elapsed: Duration) {
 }
 
 fn reassess(edit protection: Protection, main: Route, spare: Route, channels: [Channel]) {
-  claim if old protection.active is :main and protection.active is :spare {
+  claim if protection.spare.is_better_than(protection.main) {
     is_worth_switching(trace(main, channels), trace(spare, channels), channels)
   }
 

@@ -87,6 +87,8 @@ pub fn State.change_link<E>(edit self, change: fn(edit Link) fails E) fails E {
 
 // Logs and counts what a command or a return has done.
 fn State.note_change(edit self, before: Protection) {
+  claim @logged == old @logged + alarms.events_between(before, @link.protection)
+
   if before.window is none and @link.protection.window is some(side) { @count = Count.new(side) }
   if edit @count is some(count) {
     count.observe(@link, @link.protection.active != before.active)
