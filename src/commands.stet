@@ -1,6 +1,7 @@
 // Carries out a request, and words its reply.
 import ./admission { Refusal, Shortfall }
 import ./alarms { events_between, events_of_cut }
+import ./count
 import ./protection { BeginRefusal }
 import ./protocol { Request, Verb }
 import ./reports
@@ -33,6 +34,9 @@ pub fn run(edit state: State, request: Request) -> Text {
       and state.logged
         == old state.logged + events_of_cut(before, (old state.link).channels.size, side, span)
   }
+
+  // The count takes in the command, which adds no time to it.
+  claim count.follows_change(state.count, old state.count, before, state.link)
 
   match request {
     :add(channel) => {

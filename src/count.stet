@@ -2,6 +2,8 @@
 // route.
 import ./channel { Name }
 import ./link { Link }
+import ./optics { Trace }
+import ./protection { Protection }
 import ./route { Side }
 import ./units { Db }
 
@@ -12,6 +14,8 @@ pub type Stage = open | returning | finished
 // `worst` is the channel's lowest margin, or none if it ever had no light.
 pub data Cost { lost: Duration = 0s, degraded: Duration = 0s, worst: Db? }
 
+pub type Costs = Map<Name, Cost>
+
 pub type Count {
   pub readonly side: Side,
   pub readonly stage: Stage = :open,
@@ -19,13 +23,25 @@ pub type Count {
   pub readonly switches: Int = 0,
 
   // In the order of adding. Every command copies the state, and Frozen keeps this out of the copy.
-  pub readonly costs: Frozen<Map<Name, Cost>> = Frozen.of(Map()),
+  pub readonly costs: Frozen<Costs> = Frozen.of(Map()),
+}
+  // No channel is harmed for longer than the count has run.
+  claim @length >= 0s
+  claim every name: Name {
+    if @costs.value.get(name) is some(cost) {
+      cost.lost >= 0s and cost.degraded >= 0s and cost.lost + cost.degraded <= @length
+    }
+  }
+
+// Takes in the link as a command or a return has left it. A new window starts a new count.
+pub fn follow(edit latest: Count?, before: Protection, link: Link) {
+  claim follows_change(latest, old latest, before, link)
+
+  if before.window is none and link.protection.window is some(side) { latest = Count { side } }
+  if edit latest is some(count) { count.observe(link, link.protection.active != before.active) }
 }
 
-pub fn Count.new(side: Side) -> Count { Count { side } }
-
-// Takes in the link as a command or a return has left it.
-pub fn Count.observe(edit self, link: Link, has_switched: Bool) {
+fn Count.observe(edit self, link: Link, has_switched: Bool) {
   if @stage is :finished { return }
 
   if has_switched { @switches += 1 }
@@ -39,6 +55,15 @@ pub fn Count.observe(edit self, link: Link, has_switched: Bool) {
 pub fn Count.pass_time(edit self, link: Link, elapsed: Duration) {
   require elapsed >= 0s
 
+  claim @stage == old @stage and @switches == old @switches
+  claim if @stage is :finished { identical(self, old self) }
+  claim if link.traffic_margins() returns _ {
+    @stage is :finished or @is_after(elapsed, link, old self)
+  }
+
+  claim @costs.value.size == (old @costs).value.size
+  claim every name: Name { @costs.value.has(name) == (old @costs).value.has(name) }
+
   if @stage is :finished { return }
 
   @length += elapsed
@@ -47,7 +72,10 @@ pub fn Count.pass_time(edit self, link: Link, elapsed: Duration) {
   }
 }
 
-fn note_margins(edit costs: Map<Name, Cost>, link: Link) {
+fn note_margins(edit costs: Costs, link: Link) {
+  claim has_lines(costs, link)
+  claim have_gained(costs, old costs, link, 0s)
+
   margins = link.traffic_margins()
   for index, channel in link.channels {
     if edit costs.get(channel.name) is some(cost) {
@@ -58,9 +86,24 @@ fn note_margins(edit costs: Map<Name, Cost>, link: Link) {
   }
 }
 
-fn add_harm(edit costs: Map<Name, Cost>, link: Link, elapsed: Duration) {
+fn add_harm(edit costs: Costs, link: Link, elapsed: Duration) {
+  claim have_gained(costs, old costs, link, elapsed)
+  claim costs.size == (old costs).size
+  claim every name: Name { costs.has(name) == (old costs).has(name) }
+
   margins = link.traffic_margins()
   for index, channel in link.channels {
+    invariant every name: Name {
+      if link.channels[..index].any(done => done.name == name) {
+        has_gained(costs.get(name), (old costs).get(name), link, name, elapsed)
+      } else {
+        costs.get(name) == (old costs).get(name)
+      }
+    }
+
+    prove is_lost(link, channel.name) == (if margins[index] is some(margin) { margin < 0 })
+    prove is_degraded(link, channel.name)
+      == (margins[index] is some(margin) and 0 <= margin < channel.required_margin)
     edit cost = costs.get(channel.name) else continue  // It came after the first `max_names`.
     match margins[index] {
       some(margin) if margin >= channel.required_margin => {}
@@ -72,3 +115,77 @@ fn add_harm(edit costs: Map<Name, Cost>, link: Link, elapsed: Duration) {
 
 // No light is lower than any margin.
 fn lower(one: Db?, other: Db?) -> Db? { min(try one, try other) }
+
+// The terms that the claims use.
+
+spec fn traffic(link: Link) -> Trace {
+  optics.trace(if link.protection.active is :main { link.main } else { link.spare }, link.channels)
+}
+
+spec fn is_lost(link: Link, name: Name) -> Bool {
+  any index, channel in link.channels {
+    channel.name == name
+      and if traffic(link).received is some(received) { received[index].margin < 0 }
+  }
+}
+
+spec fn is_degraded(link: Link, name: Name) -> Bool {
+  any index, channel in link.channels {
+    channel.name == name
+      and traffic(link).received is some(received)
+      and 0 <= received[index].margin < channel.required_margin
+  }
+}
+
+// The line is kept, and has gained `time` under the harm that `link` does to its channel, if any.
+// A new line starts from nothing.
+spec fn has_gained(now: Cost?, then: Cost?, link: Link, name: Name, time: Duration) -> Bool {
+  match (now, then) {
+    (some(cost), some(earlier)) => cost.lost
+        == (if is_lost(link, name) { earlier.lost + time } else { earlier.lost })
+      and cost.degraded
+        == (if is_degraded(link, name) { earlier.degraded + time } else { earlier.degraded })
+    (some(cost), none) => cost.lost == 0s and cost.degraded == 0s
+    (none, _) => then is none
+  }
+}
+
+spec fn have_gained(now: Costs, then: Costs, link: Link, time: Duration) -> Bool {
+  every name: Name { has_gained(now.get(name), then.get(name), link, name, time) }
+}
+
+// This is the count `before`, once `time` has passed on `link`.
+pub spec fn Count.is_after(self, time: Duration, link: Link, before: Count) -> Bool {
+  @side == before.side
+    and @length == before.length + time
+    and have_gained(@costs.value, before.costs.value, link, time)
+}
+
+// A new window starts a count from nothing. No other change alters a total or a finished count, and
+// a count finishes exactly when its window has ended and traffic is on the main route.
+pub spec fn follows_change(now: Count?, then: Count?, before: Protection, link: Link) -> Bool {
+  after = link.protection
+  switches = if after.active != before.active { 1 } else { 0 }
+  if before.window is none and after.window is some(side) {
+    now is some(count) and count.is_after(0s, link, Count { side }) and count.switches == switches
+  } else if then is some(earlier) and earlier.stage is not :finished {
+    now is some(count)
+      and count.is_after(0s, link, earlier)
+      and count.switches == earlier.switches + switches
+      and (count.stage is :finished) == (after.window is none and after.active is :main)
+  } else {
+    identical(now, then)
+  }
+}
+
+// It's open just while its window is, and can't be returning once traffic is on the main route.
+// Until it finishes, every channel has a line unless a thousand names already do.
+pub spec fn Count.is_in_step(self, link: Link) -> Bool {
+  link.protection.window == (if @stage is :open { some(@side) } else { none })
+    and (@stage is not :returning or link.protection.active is :spare)
+    and (@stage is :finished or has_lines(@costs.value, link))
+}
+
+spec fn has_lines(costs: Costs, link: Link) -> Bool {
+  costs.size >= 1000 or every channel in link.channels { costs.has(channel.name) }
+}

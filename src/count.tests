@@ -22,7 +22,7 @@ test "a channel is degraded just below its required margin, and lost just below 
     (route.BendLoss(12.88), Cost { degraded: 1us, worst: 0 }),
     (route.BendLoss(12.89), Cost { lost: 1us, worst: -0.01 }),
   )
-  var link = link_without_spare(), count = Count.new(:spare)
+  var link = link_without_spare(), count = Count { side: :spare }
   link.add(cards)
   link.work_on(:main, :bend(1, bend))
   count.watch(link, 1us)
@@ -30,7 +30,7 @@ test "a channel is degraded just below its required margin, and lost just below 
 }
 
 test "a name that's added again is judged by its new required margin" {
-  var link = link_without_spare(), count = Count.new(:spare)
+  var link = link_without_spare(), count = Count { side: :spare }
   link.add(cards)
   link.work_on(:main, :bend(1, 9.79))
   count.watch(link, 1s)
@@ -42,7 +42,7 @@ test "a name that's added again is judged by its new required margin" {
 }
 
 test "only the first thousand names get a line, and those go on counting" {
-  var link = link_without_spare(), count = Count.new(:spare)
+  var link = link_without_spare(), count = Count { side: :spare }
   link.work_on(:main, :cut(1))
   names = List.filled_by(1001, i => channel.Name("c{i + 1}"))
   for name in names + names {

@@ -27,6 +27,7 @@ pub type State {
   pub readonly logged: ProofOnly<List<Event>> = proof_only([]),
 }
   claim @uptime >= 0s
+  claim if @count is some(latest) { latest.is_in_step(@link) }
   claim @last_number == @logged.size
 
 fn State.visit_tables(edit self, edit visitor: Visitor) { @log.visit(edit visitor) }
@@ -61,6 +62,20 @@ pub fn State.catch_up(edit self, now: MonotonicTime) {
   claim @logged == if is_due { old @logged + [Event.switched(:main)] } else { old @logged }
   claim before State.record(state, _) { state.uptime == old @uptime + before.wait_left }
 
+  // A running count gains exactly that time, or only the rest of the wait, which finishes it.
+  claim if (old @link).traffic_margins() returns _ {
+    if old @count is some(earlier) and earlier.stage is not :finished {
+      @count is some(latest)
+        and latest.is_after(if is_due { before.wait_left } else { elapsed }, old @link, earlier)
+        and latest.stage == (if is_due { :finished } else { earlier.stage })
+        and latest.switches == earlier.switches + (if is_due { 1 } else { 0 })
+    }
+  }
+
+  claim if (old @count) is none or (old @count)?.stage == :finished {
+    identical(@count, old @count)
+  }
+
   uptime = now - @started
 
   // Stop at the end of the wait, so that the return is logged and counted when it was due.
@@ -71,28 +86,32 @@ pub fn State.catch_up(edit self, now: MonotonicTime) {
 fn State.pass_time(edit self, elapsed: Duration) {
   require elapsed >= 0s
 
+  claim if (old @link).traffic_margins() returns _ {
+    if old @count is some(earlier) and earlier.stage is not :finished {
+      @count is some(latest) and latest.is_after(elapsed, old @link, earlier)
+    }
+  }
+
   @uptime += elapsed
-  if edit @count is some(count) { count.pass_time(@link, elapsed) }
+  if edit @count is some(latest) { latest.pass_time(@link, elapsed) }
 
   before = @link.protection
   @link.pass_time(elapsed)
-  if @link.protection.active != before.active { @note_change(before) }
+  if @link.protection.active != before.active {
+    count.follow(edit @count, before, @link)
+    @log_change(before)
+  }
 }
 
 pub fn State.change_link<E>(edit self, change: fn(edit Link) fails E) fails E {
   before = @link.protection
   change(edit @link)
-  @note_change(before)
+  count.follow(edit @count, before, @link)
+  @log_change(before)
 }
 
-// Logs and counts what a command or a return has done.
-fn State.note_change(edit self, before: Protection) {
+fn State.log_change(edit self, before: Protection) {
   claim @logged == old @logged + alarms.events_between(before, @link.protection)
-
-  if before.window is none and @link.protection.window is some(side) { @count = Count.new(side) }
-  if edit @count is some(count) {
-    count.observe(@link, @link.protection.active != before.active)
-  }
 
   for event in alarms.events_between(before, @link.protection) { @record(event) }
 }
