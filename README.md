@@ -71,7 +71,7 @@ The reasons are `usage`, `no-such-span`, `no-such-amp`, `no-such-channel`, `name
 - `route-in-use`: it names the spare, and traffic is there.
 - `spare-has-fault`: it names the main route, traffic is there, and the spare has a fault.
 
-After a window on the main route, the whole wait starts at `end`. After one on the spare, traffic moves at once if the spare is better.
+`end` is refused with `no-window` if none is open. After a window on the main route, the whole wait starts at `end`. After one on the spare, traffic moves at once if the spare is better.
 
 `report` answers `ok 0` before the first window, and otherwise gives the latest one's count. Here the spare was bent by mistake during work on the main route:
 
@@ -109,14 +109,17 @@ The proofs take the computed margins as given, and are about calls that return. 
 | **Adding.** A channel is accepted exactly when its name and color are free and every channel would have its margin on both routes, with any cuts spliced and the bends and gains as they are. A refusal changes nothing, and gives the first true reason of name, color, main route and spare. On a route, it names the oldest channel that would fall short | Handing the command to the link, and wording the reply |
 | **Maintenance.** A cut, splice, bend, gain or drop is accepted exactly when what it names exists, and changes no other setting or channel | The same |
 | **Shutdown.** An amplifier is shut down exactly when the span that it feeds is cut, and on exactly when no span up to that one is cut. Light reaches the receivers exactly when no span is cut | What `amps` and `receivers` show |
-| **Alarms.** A route's alarm is its cut nearest to the transmitters, or else `channels-lost` if any channel is lost, or else `low-margin` if any is below its margin. A cut at or beyond an earlier one raises nothing. Any other raises one alarm, for its span, in place of any that the route had. That cut causes a switch exactly when it's in the main route, the traffic is there, and the spare is whole and either can carry at least one channel or has none to carry | What `alarms` shows |
-| **The log** is handed each alarm that's raised or cleared and each switch, once, and nothing else. They're numbered from 1, and have the time of their command, or for a return, the time that it was due | Keeping the last 1,000, and what `events` shows |
-| **Switching.** The counts of lost channels and of those below their margin are exact. Traffic leaves the main route exactly when the spare is better, as defined above, so never for a route that loses more channels. Every such switch saves a channel from being lost or from being below its margin, or with no channels, leaves a cut route for a whole one. The spare may still lose a channel that the main route carries | What `status` shows |
-| **Waiting.** Traffic returns exactly when the main route has been free of faults for the whole waiting period. Before each command, the wait loses exactly the time that has passed on the monotonic clock. No command shortens it, and any fault on the main route starts it again | Handing `--wait` to the link, and the clock's first reading |
+| **Alarms.** A route's alarm is its cut nearest to the transmitters, or else `channels-lost` if any channel is lost, or else `low-margin` if any is below its margin. A cut at or beyond an earlier one raises nothing. Any other raises one alarm, for its span, in place of any that the route had. That cut causes a switch exactly when it's in the main route, the traffic is there, no window is open, and the spare is whole and either can carry at least one channel or has none to carry | What `alarms` shows |
+| **The log** is handed each alarm that's raised or cleared, each beginning and end of a window, and each switch, once, and nothing else. They're numbered from 1, and have the time of their command, or for a return, the time that it was due | Keeping the last 1,000, and what `events` shows |
+| **Switching.** The counts of lost channels and of those below their margin are exact. With no window open, traffic leaves the main route exactly when the spare is better, as defined above, so never for a route that loses more channels. Every such switch saves a channel from being lost or from being below its margin, or with no channels, leaves a cut route for a whole one. The spare may still lose a channel that the main route carries | What `status` shows |
+| **Waiting.** Traffic returns exactly when the main route has been free of faults and windows for the whole waiting period. Before each command, a wait that's running loses exactly the time that has passed on the monotonic clock. No command shortens it, and any fault or window on the main route starts it again | Handing `--wait` to the link, and the clock's first reading |
+| **Windows.** A route with an open window never carries traffic. `begin` and `end` are refused exactly for the reasons above, and then change nothing. `begin` only moves traffic to a route that gives every channel its margin. Each is logged before the switch that it causes | Handing the command to the link, wording the reply, and what `status` shows |
+| **The report.** Each window starts a count from nothing. Until it finishes, every channel has a line unless 1,000 names already do. A line gains exactly the time that its channel spends lost or degraded on the route that carries the traffic, and never more than the count's length. No line is removed, and no total lowered. The length and the switches are exact. The count finishes when the window has ended and traffic is on the main route, which for a return is when it was due, and then stays as it is | `worst`, the order of the lines, that no other name has one, and what `report` shows |
 
 The power and noise figures are only tested, and so is the rule that channels together never get more than an amplifier has. So are parsing and the closing of connections. That the clock never goes back is checked on every command.
 
 - src/optics.tests compares the figures with budgets worked by hand.
-- src/commands.tests runs random rehearsals against a separate model. After every step it compares the reply, and all of `status`, `alarms`, `events`, `channels`, `amps` and `receivers`. It also compares the figures over the whole range of every setting.
+- src/commands.tests runs random rehearsals against a separate model. After every step it compares the reply, and all of `status`, `alarms`, `events`, `report`, `channels`, `amps` and `receivers`. It also compares the figures over the whole range of every setting.
+- src/windows.tests runs whole maintenance jobs, and checks their reports to the millisecond.
 - src/main.tests runs the server on a simulated network and clock, with clients that act at once, fall silent or leave.
 - test/run.stet runs the built server at its largest sizes.
