@@ -1,10 +1,10 @@
 # Notes
 
 ## Open questions about the spec
-None.
+Should `undo` bring back a dropped channel even where that pushes another below its margin? The ticket says that it's added again, and doesn't mention rule 1, so rule 1 stands and that `undo` is refused with `too-little-margin`. For example, `add cards 24 400g`, three channels of `100g 0 13` on colors 25 to 27, and `bend spare 1 0.5` leave cards with 2.90 dB of its 3.00. Dropping one of the three gives it 3.52, and `undo` would take that away again. The cost is that this drop can't be undone, since any change that makes room becomes the latest.
 
 ## Rules that must always hold
-1. A new channel never pushes an existing one below its margin, on either route. A refused one changes nothing.
+1. A new channel never pushes an existing one below its margin, on either route, and nor does one that `undo` adds again. A refused one changes nothing.
 2. No amplifier sends light into a cut fiber.
 3. A single cut raises one alarm, which names the first broken span.
 4. With no window open, traffic leaves the main route only for a better spare, and never stays on it when the spare is better. Better means that it loses fewer channels, or loses as many with fewer below their margin, or has no fault while the main route has one.
@@ -12,13 +12,16 @@ None.
 6. Channels share an amplifier's power, and together never get more than it has.
 7. A route with an open window never carries traffic, even if the other one fails. `begin` never moves traffic onto a route with a fault. A refused command changes nothing.
 8. The report neither hides nor invents harm. Every moment that a listed channel spends lost or degraded during the count is counted once, and no other. Within a count, nothing lowers a total, and a finished report stays as it is.
+9. After an accepted `undo`, every span, amplifier and channel is set exactly as it was before the undone command. A refused `undo` changes nothing.
 
 ## Other rules
 - Each channel has its own required margin, which applies on both routes. A new channel has to have its own margin too.
-- No channel is accepted while another would be below its margin, on either route, even if the new one isn't the cause. The team adds no load to a route that's already failing a channel.
+- No `add` is accepted while another channel would be below its margin, on either route, even if the new one isn't the cause. The team adds no load to a route that's already failing a channel.
 - A cut doesn't stop a channel from being added. That route is judged as it will be once it's spliced, with its bends and gains as they are.
 - If several channels would fall short, the refusal names one on the main route before the spare, and there the oldest.
 - Bends, gains and drops are never refused for the harm that they'd do, since that's what is being rehearsed. A drop can hurt the other channels, by leaving them too much of an amplifier's power.
+- `undo` is only refused for harm where a returning channel would take another from having its margin to not having it, with any cuts spliced. Unlike `add`, it's accepted if the returning channel would itself be short, or if another is short already.
+- `undo` puts back settings, and not what came of them. Traffic that has left the main route still waits in full, a fault that comes back starts the wait again, and the report keeps the harm and the lines that it has counted.
 - Only a cut makes a span "broken". A bend, however sharp, raises `low-margin` or `channels-lost`, which name no span.
 - Only the amplifier that sends light into a cut span shuts down. Those before it stay on, and those after it have no light to amplify.
 - A splice leaves the span's bend, adds no loss, and restarts its amplifier at once. A gain that's set while an amplifier is shut down applies from then.
