@@ -52,6 +52,7 @@ A command is one line, in either case. The reply is `ok`, or `ok N` followed by 
 | `cut ROUTE SPAN`, `splice ROUTE SPAN` | Cuts a fiber, or mends the cut |
 | `bend ROUTE SPAN LOSS` | Sets a span's extra loss, from 0 (straight) to 40 |
 | `gain ROUTE AMP GAIN` | Sets an amplifier's gain, from 0 to 35 |
+| `undo` | Takes back the latest accepted `add`, `drop`, `cut`, `splice`, `bend` or `gain` |
 | `begin ROUTE`, `end` | Takes a route out of service for a maintenance window, or puts it back |
 | `status` | The active route, whether traffic is `good`, `degraded` or `lost`, the seconds until it returns, and each route's first broken span. While a window is open, a fourth line names its route |
 | `channels` | Each channel's margin on both routes, or `none` where there's no light |
@@ -61,7 +62,14 @@ A command is one line, in either case. The reply is `ok`, or `ok N` followed by 
 | `spans ROUTE`, `amps ROUTE`, `receivers ROUTE` | The fibers, the amplifiers, and each channel's power and signal-to-noise ratio at the far end |
 | `help` | Lists the commands |
 
-The reasons are `usage`, `no-such-span`, `no-such-amp`, `no-such-channel`, `name-taken`, `color-taken`, `too-little-margin`, `window-open`, `route-in-use`, `spare-has-fault` and `no-window`. After `unknown-command`, `line-too-long` (over 256 bytes) or `server-full`, the connection closes.
+The reasons are `usage`, `no-such-span`, `no-such-amp`, `no-such-channel`, `name-taken`, `color-taken`, `too-little-margin`, `nothing-to-undo`, `window-open`, `route-in-use`, `spare-has-fault` and `no-window`. After `unknown-command`, `line-too-long` (over 256 bytes) or `server-full`, the connection closes.
+
+## Undoing a slip
+`undo` sets every span, amplifier and channel as it was before the latest change, whichever caller made it. A dropped channel comes back with all of its figures, in its old place. A change that was accepted but did nothing, such as a second cut of one span, is still the latest.
+
+It goes back one step only. It answers `err nothing-to-undo` on a fresh server, and after an accepted `undo`, `begin` or `end`, until the next change. Refused commands, those that only show something, and time make no difference to it.
+
+Alarms and traffic follow as they do after any other change, so traffic that a slip moved still waits in full. The log and the report keep what they have, and the log gains only what `undo` causes.
 
 ## Maintenance windows
 `begin ROUTE` opens a window on that route. Until `end`, the other route carries all traffic, even if it fails. The window outlasts its caller's connection, and any caller may end it. Other commands, alarms and shutdowns work on both routes as usual.

@@ -57,6 +57,10 @@ pub fn run(edit state: State, request: Request) -> Text {
 
       "ok"
     }
+    :undo => {
+      state.change_link(link => link.undo()) catch _ { return "err nothing-to-undo" }
+      "ok"
+    }
     :begin(side) => {
       state.change_link(link => link.begin(side)) catch refusal {
         return "err {describe_begin_refusal(refusal)}"

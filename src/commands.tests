@@ -120,6 +120,14 @@ fn ModelCount.line(self, name: Str) -> Text {
   "channel={name} lost={shown_seconds(lost)} degraded={shown_seconds(degraded)} worst={shown}"
 }
 
+// The one thing that takes back a command.
+type Reversal =
+  | remove(name: Text)
+  | put_back(place: Size, channel: Channel)
+  | cut(side: Side, index: Size, was_cut: Bool)
+  | bend(side: Side, index: Size, loss: F64)
+  | gain(side: Side, index: Size, gain: F64)
+
 data Model {
   routes: [ModelRoute; 2],
   waiting_period: Duration,
@@ -131,6 +139,7 @@ data Model {
   alarms: [Text?; 2] = [none, none],  // each route's line in the reply to `alarms`
   events: List<Text> = [],
   count: ModelCount? = none,
+  to_undo: Reversal? = none,
 }
 
 fn Model.main_has_fault(self) -> Bool { @routes[0].trouble(@channels) != (0, 0, false) }
@@ -248,6 +257,21 @@ fn Model.add(edit self, new: Channel) -> Text {
   }
 
   @channels.push(new)
+  @to_undo = :remove(new.name)
+  "ok"
+}
+
+fn Model.undo(edit self) -> Text {
+  reversal = @to_undo else return "err nothing-to-undo"
+  match reversal {
+    :remove(name) => @channels.retain(channel => channel.name != name)
+    :put_back(place, dropped) => @channels.insert(place, dropped)
+    :cut(side, index, was_cut) => @routes[Int(side)].cuts[index] = was_cut
+    :bend(side, index, loss) => @routes[Int(side)].bends[index] = loss
+    :gain(side, index, gain) => @routes[Int(side)].gains[index] = gain
+  }
+
+  @to_undo = none
   "ok"
 }
 
@@ -257,12 +281,14 @@ fn Model.begin(edit self, side: Side) -> Text {
   if side is :main and not @is_on_spare and @alarms[1] is not none { return "err spare-has-fault" }
   @window = side
   @count = ModelCount { side }
+  @to_undo = none
   @log(@now, "began route={side}")
   "ok"
 }
 
 fn Model.end(edit self) -> Text {
   side = @window.take() else return "err no-window"
+  @to_undo = none
   @log(@now, "ended route={side}")
   "ok"
 }
@@ -274,7 +300,7 @@ fn Model.take_step(edit self, edit rng: random.Rng) -> Step {
   side = Side.all[rng.below(2)]
   edit plain = @routes[Int(side)]
   index = rng.below(plain.km.size)
-  match rng.below(16) {
+  match rng.below(18) {
     0..=2 => {
       new = Channel {
         name: "c{rng.below(12)}",
@@ -288,31 +314,40 @@ fn Model.take_step(edit self, edit rng: random.Rng) -> Step {
       Step { command, reply: @add(new) }
     }
     3 => {
-      name = rng.choice(@channels)?.name
-        else return Step { command: "drop c0", reply: "err no-such-channel" }
-      @channels.retain(channel => channel.name != name)
-      Step { command: "drop {name}" }
+      if @channels.is_empty() {
+        return Step { command: "drop c0", reply: "err no-such-channel" }
+      }
+
+      place = rng.below(@channels.size)
+      dropped = @channels.remove(place)
+      @to_undo = :put_back(place, dropped)
+      Step { command: "drop {dropped.name}" }
     }
     4 => {
+      @to_undo = :cut(side, index, plain.cuts[index])
       plain.cuts[index] = rng.below(2) == 0
       verb = if plain.cuts[index] { "cut" } else { "splice" }
       Step { command: "{verb} {side} {index + 1}" }
     }
     5 => {
+      @to_undo = :bend(side, index, plain.bends[index])
       plain.bends[index] = F64(rng.below(15))
       Step { command: "bend {side} {index + 1} {plain.bends[index]}" }
     }
     6 => {
       amp = rng.below(plain.gains.size)
+      @to_undo = :gain(side, amp, plain.gains[amp])
       plain.gains[amp] = F64(10 + rng.below(14))
       Step { command: "gain {side} {amp + 1} {plain.gains[amp]}" }
     }
     7 | 8 => {
+      @to_undo = :bend(side, index, plain.bends[index])
       plain.bends[index] = 0.0
       Step { command: "bend {side} {index + 1} 0" }
     }
     9 => {
       cut = plain.cuts.find(true) else index
+      @to_undo = :cut(side, cut, plain.cuts[cut])
       plain.cuts[cut] = false
       Step { command: "splice {side} {cut + 1}" }
     }
@@ -323,6 +358,7 @@ fn Model.take_step(edit self, edit rng: random.Rng) -> Step {
     }
     11 => Step { command: "begin {side}", reply: @begin(side) }
     12 | 13 => Step { command: "end", reply: @end() }
+    14 | 15 => Step { command: "undo", reply: @undo() }
     else => {
       @now += [1s - 1us, 1s, 150s, 299s, 300s - 1us, 300s][rng.below(6)]
 
@@ -430,7 +466,7 @@ fn rehearse(seed: u64, waiting_period: WaitingPeriod) -> List<Text> {
     waiting_period,
   }
 
-  for _ in 0..200 {
+  for _ in 0..225 {
     seen = model.events.size
     step = model.take_step(edit rng)
     model.settle()
@@ -476,6 +512,7 @@ test "a few rehearsals reach every refusal, alarm and switch" {
     "route-in-use",
     "spare-has-fault",
     "no-window",
+    "nothing-to-undo",
     "traffic=degraded",
     "traffic=lost",
     "returns-in=0.001",

@@ -8,11 +8,17 @@ import ./protection { BeginRefusal, NoWindow, Protection, WaitingPeriod }
 import ./route { NotOnRoute, Route, Side, Work }
 import ./units { Db }
 
+// All that callers set. It leaves out the switch, since `undo` can't take back a fault or a wait.
+pub data Settings { main: Route, spare: Route, channels: List<Channel> }
+
 pub type Link {
   pub readonly main: Route,
   pub readonly spare: Route,
   pub readonly channels: List<Channel> = [],  // in the order that they were added
   pub readonly protection: Protection,
+
+  // What `undo` would put back. Frozen keeps it out of the copy that every command makes.
+  pub readonly earlier: Frozen<Settings>? = none,
 }
   // The switch always acts on the routes and channels as they are now.
   claim @protection.main == assess(@main, @channels)
@@ -77,6 +83,8 @@ spec fn is_worth_switching(main: Trace, spare: Trace, channels: [Channel]) -> Bo
 
 pub data NoSuchChannel {}
 
+pub data NothingToUndo {}
+
 pub fn Link.new(take main: Route, take spare: Route, waiting_period: WaitingPeriod) -> Link {
   claim result.main == main and result.spare == spare and result.channels.is_empty()
   claim result.protection.waiting_period == waiting_period
@@ -92,6 +100,10 @@ pub fn Link.route(self, side: Side) -> read Route {
     :main => @main
     :spare => @spare
   }
+}
+
+pub fn Link.settings(self) -> Settings {
+  Settings { main: @main, spare: @spare, channels: @channels }
 }
 
 pub fn Link.health(self, side: Side) -> Health {
@@ -138,11 +150,13 @@ pub fn Link.work_on(edit self, side: Side, work: Work) fails NotOnRoute {
       == events_of_cut(old @protection, @channels.size, side, span)
   }
 
+  earlier = @settings()
   match side {
     :main => @main.apply(work)
     :spare => @spare.apply(work)
   }
 
+  @earlier = Frozen.of(earlier)
   reassess(edit @protection, @main, @spare, @channels)
 }
 
@@ -164,7 +178,9 @@ pub fn Link.add(edit self, channel: Channel) fails Refusal {
     carries_well(@spare, @channels)
   }
 
-  @channels = admission.admit(@main, @spare, @channels, channel)
+  admitted = admission.admit(@main, @spare, @channels, channel)
+  @earlier = Frozen.of(@settings())
+  @channels = admitted
   reassess(edit @protection, @main, @spare, @channels)
 }
 
@@ -175,7 +191,17 @@ pub fn Link.drop(edit self, name: Str) fails NoSuchChannel {
   claim @main == old @main and @spare == old @spare
 
   index = @channels.find_where(channel => channel.name == name) else fail NoSuchChannel {}
+  @earlier = Frozen.of(@settings())
   _ = @channels.remove(index)
+  reassess(edit @protection, @main, @spare, @channels)
+}
+
+pub fn Link.undo(edit self) fails NothingToUndo {
+  earlier = @earlier else fail NothingToUndo {}
+  @main = earlier.main
+  @spare = earlier.spare
+  @channels = earlier.channels
+  @earlier = none
   reassess(edit @protection, @main, @spare, @channels)
 }
 
@@ -209,6 +235,7 @@ pub fn Link.begin(edit self, side: Side) fails BeginRefusal {
   }
 
   @protection.begin(side)
+  @earlier = none
 }
 
 pub fn Link.end(edit self) fails NoWindow {
@@ -231,6 +258,7 @@ pub fn Link.end(edit self) fails NoWindow {
   }
 
   @protection.end()
+  @earlier = none
 }
 
 pub fn Link.pass_time(edit self, elapsed: Duration) {

@@ -382,6 +382,33 @@ test "a window outlasts its caller, and another caller can end it" with scenario
   })
 }
 
+test "a fresh server has nothing to undo, and says how undo is used" with scenarios {
+  with_server(["--wait", "10s"], () => {
+    expect ask("undo\nundo 2") == ["err nothing-to-undo", "err usage undo"]
+    expect ask("help").has("undo")
+  })
+}
+
+test "another caller can undo a change, after refusals, questions and time" with scenarios {
+  with_server(["--wait", "10s"], () => {
+    expect ask("add cards 24 400g\nbend spare 3 0.5") == ["ok", "ok"]
+    expect ask("cut main 9\nend\nstatus")[..3] == ["err no-such-span", "err no-window", "ok 3"]
+    close("operator")
+    wait(30s)
+    expect ask_as("other", "undo") == ["ok"]
+    expect ask_as("other", "spans spare")[3] == "span=3 km=95 loss=20.00 bend=0.00 fiber=whole"
+  })
+}
+
+test "of clients that undo at once, only one does" with scenarios {
+  with_server([], () => {
+    expect ask("cut spare 3\ncut spare 1") == ["ok", "ok"]
+    replies = simulate(only: [], () => tasks.map_index(3, i => ask_as("client-{i}", "undo")[0]))
+    expect replies.sorted() == ["err nothing-to-undo", "err nothing-to-undo", "ok"]
+    expect ask("alarms") == ["ok 1", "route=spare alarm=fiber-cut span=3"]
+  })
+}
+
 test "begin, end and report say how they're used" with scenarios {
   with_server([], () => {
     expect ask("begin\nend main\nreport 1")
@@ -401,7 +428,7 @@ test "a mistake in a command leaves the connection open" with scenarios {
 test "help lists every command" with scenarios {
   with_server([], () => {
     expect ask("help")[1..].map(line => "{line.cut(' ').0}").join(" ")
-      == "add drop cut splice bend gain begin end"
+      == "add drop cut splice bend gain undo begin end"
         + " status alarms events report channels spans amps receivers help"
   })
 }

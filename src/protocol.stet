@@ -7,6 +7,7 @@ pub type Request =
   | add(Channel)
   | drop(Name)
   | work(Side, Work)
+  | undo
   | begin(Side)
   | end
   | status
@@ -26,6 +27,7 @@ pub table Verb | usage: Str {
   splice       | "splice main|spare SPAN"
   bend         | "bend main|spare SPAN LOSS(0..40)"
   gain         | "gain main|spare AMP GAIN(0..35)"
+  undo         | "undo"
   begin        | "begin main|spare"
   end          | "end"
   status       | "status"
@@ -59,6 +61,7 @@ fn parse_arguments(verb: Verb, arguments: [Str]) -> Request? {
       :work(try Side.from_name(side), :bend(try number(span), try BendLoss.of(try Db.read(loss))))
     (:gain, [side, amp, gain]) =>
       :work(try Side.from_name(side), :gain(try number(amp), try Gain.of(try Db.read(gain))))
+    (:undo, []) => :undo
     (:begin, [side]) => :begin(try Side.from_name(side))
     (:end, []) => :end
     (:status, []) => :status

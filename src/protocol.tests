@@ -51,6 +51,7 @@ test "a word too many is refused" {
     "splice main 1",
     "bend main 1 2",
     "gain main 1 2",
+    "undo",
     "begin main",
     "end",
     "status",
