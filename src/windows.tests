@@ -1,34 +1,5 @@
-// Whole maintenance jobs on the default routes. Commands take no time here, so the times are exact.
-import ./commands
-import ./link { Link }
-import ./protection { WaitingPeriod }
-import ./protocol
-import ./route { Route }
-import ./state { State }
-
-const cards = "add cards 24 400g"
-const backup = "add backup 1 100g"
-
-fn new_state(waiting_period: WaitingPeriod = 10s) -> State {
-  link = Link.new(Route.new([80, 70, 85, 75]), Route.new([90, 85, 95, 80, 90]), waiting_period)
-  State.new(link, MonotonicTime.distant_past())
-}
-
-fn State.wait(edit self, time: Duration) { @catch_up(@started + @uptime + time) }
-
-fn State.ask(edit self, command: Str) -> List<Text> {
-  commands.run(edit self, protocol.parse(command)).lines().map(line => "{line}")
-}
-
-fn State.order(edit self, changes: [Str]) {
-  for change in changes { expect @ask(change) == ["ok"] }
-}
-
-fn State.shows(edit self) -> Text { @ask("status")[1] }
-
-fn State.events(edit self) -> List<Text> {
-  @ask("events")[1..].map(line => "{line.cut_text("event=").1 else panic("it has one")}")
-}
+// Whole maintenance jobs, and what each one cost.
+import ./helpers { backup, cards, new_state }
 
 test "a clean job costs nothing, and its finished report stays as it is" {
   var state = new_state()

@@ -1,0 +1,99 @@
+// Slips, and taking them back.
+import ./helpers { backup, cards, new_state }
+
+test "undo goes back one step only" {
+  var state = new_state()
+  state.order([cards, "gain main 2 16", "gain main 2 18", "undo"])
+  amp = "amp=2 set=16.00 state=on gain=16.00 in=-15.00 out=1.00"
+  expect state.ask("amps main")[2] == amp
+  expect state.ask("channels")[1].ends_with(" main=6.02 spare=3.84")
+  expect state.ask("undo") == ["err nothing-to-undo"]
+  expect state.ask("amps main")[2] == amp
+  expect state.ask("events") == ["ok 0"]
+}
+
+test "a mistyped bend has its earlier figure again" {
+  var state = new_state()
+  state.order([cards, "bend spare 1 0.5", "bend spare 1 10", "undo"])
+  expect state.ask("spans spare")[1] == "span=1 km=90 loss=19.00 bend=0.50 fiber=whole"
+  expect state.ask("channels")[1].ends_with(" spare=3.52")
+  expect state.ask("alarms") == ["ok 0"]
+  expect state.events()
+    == ["raised route=spare alarm=channels-lost", "cleared route=spare alarm=channels-lost"]
+}
+
+test "a dropped channel comes back as it was, in its old place" {
+  var state = new_state()
+  state.order([cards, "add backup 1 200g 4 3", "add video 30 100g"])
+  before = state.ask("channels")
+  state.order(["drop backup", "undo"])
+  expect state.ask("channels") == before
+  expect before[1..] == [
+    "channel=cards color=24 rate=400g required=3.00 main=6.36 spare=3.84",
+    "channel=backup color=1 rate=200g required=4.00 main=12.58 spare=10.41",
+    "channel=video color=30 rate=100g required=3.00 main=18.29 spare=15.72",
+  ]
+}
+
+test "an added channel is removed, and can be added again" {
+  var state = new_state()
+  state.order([cards, backup, "undo"])
+  expect state.ask("channels")
+    == ["ok 1", "channel=cards color=24 rate=400g required=3.00 main=6.36 spare=3.84"]
+  state.order([backup])
+}
+
+test "a span is cut as it was, even if the latest cut did nothing" {
+  var state = new_state()
+  alarm = "route=spare alarm=fiber-cut span=2"
+  state.order([cards, "cut spare 2", "cut spare 2", "undo"])
+  expect state.ask("alarms") == ["ok 1", alarm]
+  state.order(["splice spare 2", "undo"])
+  expect state.ask("alarms") == ["ok 1", alarm]
+  expect state.ask("amps spare")[2] == "amp=2 set=19.00 state=shut-down"
+  expect state.events() == ["raised {alarm}", "cleared {alarm}", "raised {alarm}"]
+}
+
+test "undo works inside a window, and reaches back past neither end of it" {
+  var state = new_state()
+  state.order([cards, "begin spare"])
+  expect state.ask("undo") == ["err nothing-to-undo"]
+  state.order(["gain spare 2 5", "undo"])
+  expect state.ask("amps spare")[2] == "amp=2 set=19.00 state=on gain=19.00 in=-17.00 out=2.00"
+  expect state.ask("status")[4..] == ["window=spare"]
+  state.order(["bend spare 1 0.5", "end"])
+  expect state.ask("undo") == ["err nothing-to-undo"]
+}
+
+test "traffic that a slip moved still waits in full" {
+  var state = new_state()
+  state.order([cards, "cut main 1"])
+  state.wait(1m)
+  state.order(["undo"])
+  expect state.shows() == "active=spare traffic=good returns-in=10.000"
+  state.wait(10s)
+  expect state.shows() == "active=main traffic=good returns-in=none"
+}
+
+test "undoing a repair is a new fault, whether or not traffic has returned" {
+  var state = new_state()
+  state.order([cards, "cut main 1", "splice main 1"])
+  state.wait(each(9s, 11s))
+  state.order(["undo"])
+  expect state.shows() == "active=spare traffic=good returns-in=none"
+  state.order(["splice main 1"])
+  expect state.shows() == "active=spare traffic=good returns-in=10.000"
+}
+
+test "the report keeps the harm and the lines of what was undone" {
+  var state = new_state()
+  state.order([cards, "begin main", "bend spare 1 10"])
+  state.wait(4s)
+  state.order(["undo", backup, "undo"])
+  state.wait(1s)
+  expect state.ask("report")[1..] == [
+    "route=main state=open length=5.000 switches=1",
+    "channel=cards lost=4.000 degraded=0.000 worst=-5.36",
+    "channel=backup lost=0.000 degraded=0.000 worst=16.21",
+  ]
+}
