@@ -69,6 +69,8 @@ The reasons are `usage`, `no-such-span`, `no-such-amp`, `no-such-channel`, `name
 
 It goes back one step only. It answers `err nothing-to-undo` on a fresh server, and after an accepted `undo`, `begin` or `end`, until the next change. Refused commands, those that only show something, and time make no difference to it.
 
+**A drop can't always be undone.** If the returning channel would push another below its margin, on either route with any cuts spliced, `undo` is refused with `too-little-margin`, worded as for `add`. That takes a link where the other channel was already short before the drop, and the drop cured it.
+
 Alarms and traffic follow as they do after any other change, so traffic that a slip moved still waits in full. The log and the report keep what they have, and the log gains only what `undo` causes.
 
 ## Maintenance windows

@@ -65,6 +65,30 @@ pub fn admit(main: Route, spare: Route, channels: [Channel], new: Channel) -> Li
   proposed
 }
 
+// `restored` is `channels` with a dropped one back among them. That's only refused for a margin
+// that it would take away, so unlike a new channel, it may be short itself or join others that are.
+pub fn readmit(main: Route, spare: Route, channels: [Channel], restored: [Channel]) fails Refusal {
+  check_margins_kept(:main, main.spliced(), channels, restored)
+  check_margins_kept(:spare, spare.spliced(), channels, restored)
+}
+
+fn check_margins_kept(side: Side, route: Route, channels: [Channel], restored: [Channel])
+    fails Refusal {
+  before = optics.trace(route, channels).received else panic("the route has been spliced")
+  after = optics.trace(route, restored).received else panic("the route has been spliced")
+  for index, channel in restored {
+    margin = after[index].margin
+    required = channel.required_margin
+    if margin >= required { continue }
+
+    for at, present in channels {
+      if present.name == channel.name and before[at].margin >= required {
+        fail Refusal.too_little_margin(Shortfall { channel: channel.name, side, margin, required })
+      }
+    }
+  }
+}
+
 fn check_margins(side: Side, route: Route, channels: [Channel]) fails Refusal {
   claim succeeds == carries_well(route, channels)
   claim if fails refusal {

@@ -2,6 +2,7 @@
 import ./admission { Refusal, Shortfall }
 import ./alarms { events_between, events_of_cut }
 import ./count
+import ./link { NothingToUndo }
 import ./protection { BeginRefusal }
 import ./protocol { Request, Verb }
 import ./reports
@@ -58,7 +59,13 @@ pub fn run(edit state: State, request: Request) -> Text {
       "ok"
     }
     :undo => {
-      state.change_link(link => link.undo()) catch _ { return "err nothing-to-undo" }
+      state.change_link(link => link.undo()) catch e {
+        return match e {
+          NothingToUndo(_) => "err nothing-to-undo"
+          Refusal(refusal) => "err {describe_refusal(refusal)}"
+        }
+      }
+
       "ok"
     }
     :begin(side) => {

@@ -261,11 +261,30 @@ fn Model.add(edit self, new: Channel) -> Text {
   "ok"
 }
 
+fn Model.refusal_to_put_back(self, place: Size, dropped: Channel) -> Text? {
+  proposed = @channels[..place] + [dropped] + @channels[place..]
+  for side in Side.all {
+    var margins = @routes[Int(side)].margins(proposed)
+    _ = margins.remove(place)
+    for i, present in @routes[Int(side)].margins(@channels) {
+      if margins[i] < F64(@channels[i].required_margin) <= present {
+        return "err too-little-margin channel={@channels[i].name} route={side}"
+          + " margin={rounded_down(margins[i])} required={@channels[i].required_margin}"
+      }
+    }
+  }
+
+  none
+}
+
 fn Model.undo(edit self) -> Text {
   reversal = @to_undo else return "err nothing-to-undo"
   match reversal {
     :remove(name) => @channels.retain(channel => channel.name != name)
-    :put_back(place, dropped) => @channels.insert(place, dropped)
+    :put_back(place, dropped) => {
+      if @refusal_to_put_back(place, dropped) is some(reply) { return reply }
+      @channels.insert(place, dropped)
+    }
     :cut(side, index, was_cut) => @routes[Int(side)].cuts[index] = was_cut
     :bend(side, index, loss) => @routes[Int(side)].bends[index] = loss
     :gain(side, index, gain) => @routes[Int(side)].gains[index] = gain
@@ -532,6 +551,45 @@ test "a few rehearsals reach every refusal, alarm and switch" {
     for alarm in ["fiber-cut", "channels-lost", "low-margin"] {
       expect transcript.contains("cleared route={side} alarm={alarm}")
     }
+  }
+}
+
+// Rehearsals seldom drop a channel from a link that's this close to its limit, and then undo that.
+test "the server and the model refuse to bring back the same channels" {
+  var rng = random.new(1), replies = List<Text>()
+  for _ in 0..1000 {
+    var state = State.new(Link.new(Route.new([80, 70]), Route.new([90, 60]), 5m), start)
+    var model = Model {
+      routes: [ModelRoute.new([80, 70]), ModelRoute.new([90, 60])],
+      waiting_period: 5m,
+    }
+
+    for color in 1..=8 {
+      rate = Rate.all[rng.below(3)]
+      power = channel.LaunchPower(if rate is :gigabits_100 { 12 } else { 2 + rng.below(6) })
+      new = Channel { name: "c{color}", color, rate, power }
+      expect ask(edit state, "add {new.name} {color} {rate_label(new)} 3 {new.power}")
+        == model.add(new)
+    }
+
+    for side in Side.all {
+      bend = F64(rng.below(10))
+      model.routes[Int(side)].bends[0] = bend
+      expect ask(edit state, "bend {side} 1 {bend}") == "ok"
+    }
+
+    place = rng.below(model.channels.size)
+    dropped = model.channels.remove(place)
+    model.to_undo = :put_back(place, dropped)
+    expect ask(edit state, "drop {dropped.name}") == "ok"
+    reply = model.undo()
+    expect ask(edit state, "undo") == reply
+    expect state.link.channels == model.channels
+    replies.push(reply)
+  }
+
+  for words in ["ok", "route=main", "route=spare"] {
+    expect replies.any(reply => reply.contains(words))
   }
 }
 

@@ -196,8 +196,12 @@ pub fn Link.drop(edit self, name: Str) fails NoSuchChannel {
   reassess(edit @protection, @main, @spare, @channels)
 }
 
-pub fn Link.undo(edit self) fails NothingToUndo {
+pub fn Link.undo(edit self) fails NothingToUndo | Refusal {
   earlier = @earlier else fail NothingToUndo {}
+  if earlier.channels.size > @channels.size {
+    admission.readmit(@main, @spare, @channels, earlier.channels)
+  }
+
   @main = earlier.main
   @spare = earlier.spare
   @channels = earlier.channels

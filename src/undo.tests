@@ -1,5 +1,5 @@
 // Slips, and taking them back.
-import ./helpers { backup, cards, new_state }
+import ./helpers { TestState, backup, cards, new_state }
 
 test "undo goes back one step only" {
   var state = new_state()
@@ -96,4 +96,43 @@ test "the report keeps the harm and the lines of what was undone" {
     "channel=cards lost=4.000 degraded=0.000 worst=-5.36",
     "channel=backup lost=0.000 degraded=0.000 worst=16.21",
   ]
+}
+
+// The amplifiers have run out of power, so each strong channel costs cards some margin.
+fn crowded_state() -> TestState {
+  var state = new_state()
+  state.order([cards, "add a 25 100g 0 13", "add b 26 100g 0 13", "add video 27 100g 0 13"])
+  state
+}
+
+test "a channel doesn't come back if that would push another below its margin" {
+  (damage, shortfall) = each(
+    (["bend spare 1 0.38"][..], "route=spare margin=2.99"),
+    (["bend spare 1 0.38", "cut spare 2"][..], "route=spare margin=2.99"),
+    (["bend spare 1 0.38", "begin spare"][..], "route=spare margin=2.99"),
+    (["bend spare 1 0.38", "bend main 1 4"][..], "route=main margin=2.59"),
+  )
+  var state = crowded_state()
+  state.order(damage + ["drop video"])
+  before = ["channels", "status", "events", "report"].map(command => state.ask(command))
+
+  // The drop is still the latest change after a refusal.
+  for _ in 0..2 {
+    expect state.ask("undo") == ["err too-little-margin channel=cards {shortfall} required=3.00"]
+    expect ["channels", "status", "events", "report"].map(command => state.ask(command)) == before
+  }
+}
+
+test "a channel comes back unless it's what takes another's margin" {
+  (damage, name) = each(
+    ("bend spare 1 0.37", "video"),  // Cards is left with exactly its margin.
+    ("bend spare 1 3", "video"),     // Cards is short either way.
+    ("bend spare 1 3", "cards"),     // Only the returning channel is short.
+    ("cut main 1", "a"),
+  )
+  var state = crowded_state()
+  state.order([damage])
+  before = state.ask("channels")
+  state.order(["drop {name}", "undo"])
+  expect state.ask("channels") == before
 }
