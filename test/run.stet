@@ -40,6 +40,16 @@ fn fill_every_color(edit client: Connection) {
   check(ask(edit client, "amps spare").size == 34, "amps spare")
 }
 
+fn undo_on_a_full_link(edit client: Connection) {
+  listings = ["channels", "spans main", "amps spare"]
+  before = listings.map(listing => ask(edit client, listing))
+  for slip in ["drop c1", "drop c48", "bend main 32 0.5", "gain spare 33 16"] {
+    order(edit client, slip)
+    order(edit client, "undo")
+    check(listings.map(listing => ask(edit client, listing)) == before, "undoing {slip}")
+  }
+}
+
 fn cut_and_wait(edit client: Connection) {
   order(edit client, "cut main 32")
   check(ask(edit client, "status")[1].starts_with("active=spare traffic=good"), "the switch")
@@ -102,6 +112,7 @@ fn main() {
   check(second.status is :exited(1), "a port that's taken")
 
   with_client(port, fill_every_color)
+  with_client(port, undo_on_a_full_link)
   with_client(port, cut_and_wait)
   _ = tasks.map_index(
     100,
