@@ -118,6 +118,7 @@ The proofs take the computed margins as given, and are about calls that return. 
 |-|-|
 | **Adding.** A channel is accepted exactly when its name and color are free and every channel would have its margin on both routes, with any cuts spliced and the bends and gains as they are. A refusal changes nothing, and gives the first true reason of name, color, main route and spare. On a route, it names the oldest channel that would fall short | Handing the command to the link, and wording the reply |
 | **Maintenance.** A cut, splice, bend, gain or drop is accepted exactly when what it names exists, and changes no other setting or channel | The same |
+| **Undo.** An accepted `undo` sets every span, amplifier and channel exactly as it was before the latest accepted change, with the channels in their order. There's nothing to undo on a new link, or after an accepted `undo`, `begin` or `end`. Time, refusals and commands that only show something leave the link's latest change as the one to undo. `undo` is refused exactly when there's nothing to undo, or when a returning channel would take another's margin, with any cuts spliced. A refusal changes nothing | Which reason and channel a refusal gives |
 | **Shutdown.** An amplifier is shut down exactly when the span that it feeds is cut, and on exactly when no span up to that one is cut. Light reaches the receivers exactly when no span is cut | What `amps` and `receivers` show |
 | **Alarms.** A route's alarm is its cut nearest to the transmitters, or else `channels-lost` if any channel is lost, or else `low-margin` if any is below its margin. A cut at or beyond an earlier one raises nothing. Any other raises one alarm, for its span, in place of any that the route had. That cut causes a switch exactly when it's in the main route, the traffic is there, no window is open, and the spare is whole and either can carry at least one channel or has none to carry | What `alarms` shows |
 | **The log** is handed each alarm that's raised or cleared, each beginning and end of a window, and each switch, once, and nothing else. They're numbered from 1, and have the time of their command, or for a return, the time that it was due | Keeping the last 1,000, and what `events` shows |
@@ -131,5 +132,6 @@ The power and noise figures are only tested, and so is the rule that channels to
 - src/optics.tests compares the figures with budgets worked by hand.
 - src/commands.tests runs random rehearsals against a separate model. After every step it compares the reply, and all of `status`, `alarms`, `events`, `report`, `channels`, `amps` and `receivers`. It also compares the figures over the whole range of every setting.
 - src/windows.tests runs whole maintenance jobs, and checks their reports to the millisecond.
+- src/undo.tests takes back slips, and checks what that does to the wait, the log and the report.
 - src/main.tests runs the server on a simulated network and clock, with clients that act at once, fall silent or leave.
 - test/run.stet runs the built server at its largest sizes.

@@ -43,6 +43,21 @@ pub spec fn Refusal.is_first_reason(
   }
 }
 
+// The channel at `index` in `after` is below its margin on the route, and had it in `before`.
+pub spec fn is_pushed_short(route: Route, before: [Channel], after: [Channel], index: Int) -> Bool {
+  0 <= index < after.size
+    and optics.trace(route, before).received is some(then)
+    and optics.trace(route, after).received is some(now)
+    and now[index].margin < after[index].required_margin
+    and any at, channel in before {
+      channel.name == after[index].name and then[at].margin >= after[index].required_margin
+    }
+}
+
+pub spec fn keeps_margins(route: Route, before: [Channel], after: [Channel]) -> Bool {
+  every index in 0..after.size { not is_pushed_short(route, before, after, index) }
+}
+
 // Returns the channels with the new one last. A cut route is judged as it will be once it's
 // spliced, or a channel that was added during a repair could keep traffic from ever going back.
 pub fn admit(main: Route, spare: Route, channels: [Channel], new: Channel) -> List<Channel>
@@ -68,12 +83,18 @@ pub fn admit(main: Route, spare: Route, channels: [Channel], new: Channel) -> Li
 // `restored` is `channels` with a dropped one back among them. That's only refused for a margin
 // that it would take away, so unlike a new channel, it may be short itself or join others that are.
 pub fn readmit(main: Route, spare: Route, channels: [Channel], restored: [Channel]) fails Refusal {
+  claim succeeds
+    == (keeps_margins(main.spliced(), channels, restored)
+      and keeps_margins(spare.spliced(), channels, restored))
+
   check_margins_kept(:main, main.spliced(), channels, restored)
   check_margins_kept(:spare, spare.spliced(), channels, restored)
 }
 
 fn check_margins_kept(side: Side, route: Route, channels: [Channel], restored: [Channel])
     fails Refusal {
+  claim succeeds == keeps_margins(route, channels, restored)
+
   before = optics.trace(route, channels).received else panic("the route has been spliced")
   after = optics.trace(route, restored).received else panic("the route has been spliced")
   for index, channel in restored {

@@ -39,6 +39,14 @@ pub fn run(edit state: State, request: Request) -> Text {
   // The count takes in the command, which adds no time to it.
   claim count.follows_change(state.count, old state.count, before, state.link)
 
+  // Only an accepted command affects what there is to undo, and `undo` puts back exactly that.
+  claim match request {
+    :add(_) | :drop(_) | :work(_, _) if result == "ok" => state.link.undoes_to(old state.link)
+    :undo if result == "ok" => (old state.link).undoes_to(state.link) and state.link.earlier is none
+    :begin(_) | :end if result == "ok" => state.link.earlier is none
+    else => identical(state.link, old state.link)
+  }
+
   match request {
     :add(channel) => {
       state.change_link(link => link.add(channel)) catch refusal {

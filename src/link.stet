@@ -1,5 +1,5 @@
 // The link between the two sites. Nothing here waits or reads a clock.
-import ./admission { Refusal }
+import ./admission { Refusal, keeps_margins }
 import ./alarms { events_between, events_of_cut }
 import ./channel { Channel }
 import ./health { Health, assess }
@@ -61,12 +61,40 @@ pub type Link {
   // Nothing else opens or closes a window.
   claim every method except [begin, end] { @protection.window == old @protection.window }
 
-  // No two channels have the same name or the same color.
-  claim every i in 0..@channels.size {
-    every j in 0..i {
-      @channels[i].name != @channels[j].name and @channels[i].color != @channels[j].color
+  // However a channel joins the link, it takes no other's margin, on either route.
+  claim every method {
+    if @channels.size > (old @channels).size {
+      @main == old @main
+        and @spare == old @spare
+        and keeps_margins((old @main).spliced(), old @channels, @channels)
+        and keeps_margins((old @spare).spliced(), old @channels, @channels)
     }
   }
+
+  claim are_distinct(@channels)
+
+  // What `undo` would put back is as sound, and differs in its routes or its channels but not both.
+  claim if @earlier is some(earlier) {
+    are_distinct(earlier.channels)
+      and (earlier.channels == @channels or (earlier.main == @main and earlier.spare == @spare))
+  }
+
+// No two channels have the same name or the same color.
+spec fn are_distinct(channels: [Channel]) -> Bool {
+  every i in 0..channels.size {
+    every j in 0..i {
+      channels[i].name != channels[j].name and channels[i].color != channels[j].color
+    }
+  }
+}
+
+// `undo` would set every span, amplifier and channel as it is in `link`.
+pub spec fn Link.undoes_to(self, link: Link) -> Bool {
+  @earlier is some(earlier)
+    and earlier.main == link.main
+    and earlier.spare == link.spare
+    and earlier.channels == link.channels
+}
 
 // Light gets through the spare, and there some channel can be read, or has its margin, that can't
 // or doesn't on the main route. With no channels, it's enough that the main route is cut.
@@ -87,7 +115,7 @@ pub data NothingToUndo {}
 
 pub fn Link.new(take main: Route, take spare: Route, waiting_period: WaitingPeriod) -> Link {
   claim result.main == main and result.spare == spare and result.channels.is_empty()
-  claim result.protection.waiting_period == waiting_period
+  claim result.protection.waiting_period == waiting_period and result.earlier is none
   claim if main.first_cut() is none { result.protection.active is :main }
 
   var protection = Protection.new(waiting_period)
@@ -121,7 +149,7 @@ pub fn Link.traffic_margins(self) -> List<Db?> {
 
 pub fn Link.work_on(edit self, side: Side, work: Work) fails NotOnRoute {
   claim @channels == old @channels
-  claim if fails { identical(self, old self) }
+  claim if fails { identical(self, old self) } else { @undoes_to(old self) }
 
   // The work is done on the route that it names, whatever harm it does, and not on the other.
   claim succeeds == (old self).route(side).has_place_for(work)
@@ -161,7 +189,7 @@ pub fn Link.work_on(edit self, side: Side, work: Work) fails NotOnRoute {
 }
 
 pub fn Link.add(edit self, channel: Channel) fails Refusal {
-  claim if fails { identical(self, old self) }
+  claim if fails { identical(self, old self) } else { @undoes_to(old self) }
   claim if fails refusal { refusal.is_first_reason(@main, @spare, @channels, channel) }
   claim if succeeds { @channels == old @channels + [channel] }
   claim @main == old @main and @spare == old @spare
@@ -186,7 +214,7 @@ pub fn Link.add(edit self, channel: Channel) fails Refusal {
 
 pub fn Link.drop(edit self, name: Str) fails NoSuchChannel {
   claim succeeds == (old @channels).any(channel => channel.name == name)
-  claim if fails { identical(self, old self) }
+  claim if fails { identical(self, old self) } else { @undoes_to(old self) }
   claim @channels == (old @channels).filter(channel => channel.name != name)
   claim @main == old @main and @spare == old @spare
 
@@ -197,6 +225,20 @@ pub fn Link.drop(edit self, name: Str) fails NoSuchChannel {
 }
 
 pub fn Link.undo(edit self) fails NothingToUndo | Refusal {
+  claim if fails {
+    identical(self, old self)
+  } else {
+    (old self).undoes_to(self) and @earlier is none
+  }
+
+  // It's only refused for a returning channel that would take another's margin.
+  claim succeeds
+    == ((old @earlier) is some(settings)
+      and if settings.channels.size > (old @channels).size {
+        keeps_margins((old @main).spliced(), old @channels, settings.channels)
+          and keeps_margins((old @spare).spliced(), old @channels, settings.channels)
+      })
+
   earlier = @earlier else fail NothingToUndo {}
   if earlier.channels.size > @channels.size {
     admission.readmit(@main, @spare, @channels, earlier.channels)
@@ -211,7 +253,7 @@ pub fn Link.undo(edit self) fails NothingToUndo | Refusal {
 
 pub fn Link.begin(edit self, side: Side) fails BeginRefusal {
   claim @main == old @main and @spare == old @spare and @channels == old @channels
-  claim if fails { identical(self, old self) }
+  claim if fails { identical(self, old self) } else { @earlier is none }
 
   // It's refused for the first reason that's true, and for no other.
   spec before = old @protection
@@ -244,7 +286,7 @@ pub fn Link.begin(edit self, side: Side) fails BeginRefusal {
 
 pub fn Link.end(edit self) fails NoWindow {
   claim @main == old @main and @spare == old @spare and @channels == old @channels
-  claim if fails { identical(self, old self) }
+  claim if fails { identical(self, old self) } else { @earlier is none }
 
   spec before = old @protection
   claim succeeds == (before.window is not none)
@@ -269,6 +311,7 @@ pub fn Link.pass_time(edit self, elapsed: Duration) {
   require elapsed >= 0s
 
   claim @main == old @main and @spare == old @spare and @channels == old @channels
+  claim identical(@earlier, old @earlier)
   claim @protection.wait_left >= old @protection.wait_left - elapsed
 
   // Traffic does return, once the main route has been good and in service for long enough.
