@@ -112,23 +112,63 @@ The figures are typical ones, and aren't calibrated to any real equipment.
 **A rehearsal can show a longer outage than you'd really have.** Once traffic is on the spare, it stays there until the main route has gone the whole waiting period without a fault, even if the spare fails. If the main route is only degraded, that wait doesn't even begin. Many real protection switches would go back at once.
 
 ## What's proved, and what's tested
-The proofs take the computed margins as given, and are about calls that return. They don't rule out a panic, which would end one connection and leave the link as it was.
+The rules below are proved of the link inside the server. These parts are only tested:
+- The power and noise figures, and the rule that channels together never get more than an amplifier has. The proofs take the computed margins as given.
+- Reading a command, handing it to the link, and wording the reply. So "accepted" and "refused" below are the link's decisions, and it's only tested that a caller gets them.
+- What `status`, `report` and the other listings show, and when a connection closes.
 
-| Proved | Where the proof stops, and only tests go on |
-|-|-|
-| **Adding.** A channel is accepted exactly when its name and color are free and every channel would have its margin on both routes, with any cuts spliced and the bends and gains as they are. A refusal changes nothing, and gives the first true reason of name, color, main route and spare. On a route, it names the oldest channel that would fall short | Handing the command to the link, and wording the reply |
-| **Maintenance.** A cut, splice, bend, gain or drop is accepted exactly when what it names exists, and changes no other setting or channel | The same |
-| **Undo.** An accepted `undo` sets every span, amplifier and channel exactly as it was before the latest accepted change, with the channels in their order. There's nothing to undo on a new link, or after an accepted `undo`, `begin` or `end`. Time, refusals and commands that only show something leave the link's latest change as the one to undo. `undo` is refused exactly when there's nothing to undo, or when a returning channel would take another's margin, with any cuts spliced. A refusal changes nothing | Which reason and channel a refusal gives |
-| **Shutdown.** An amplifier is shut down exactly when the span that it feeds is cut, and on exactly when no span up to that one is cut. Light reaches the receivers exactly when no span is cut | What `amps` and `receivers` show |
-| **Alarms.** A route's alarm is its cut nearest to the transmitters, or else `channels-lost` if any channel is lost, or else `low-margin` if any is below its margin. A cut at or beyond an earlier one raises nothing. Any other raises one alarm, for its span, in place of any that the route had. That cut causes a switch exactly when it's in the main route, the traffic is there, no window is open, and the spare is whole and either can carry at least one channel or has none to carry | What `alarms` shows |
-| **The log** is handed each alarm that's raised or cleared, each beginning and end of a window, and each switch, once, and nothing else. They're numbered from 1, and have the time of their command, or for a return, the time that it was due | Keeping the last 1,000, and what `events` shows |
-| **Switching.** The counts of lost channels and of those below their margin are exact. With no window open, traffic leaves the main route exactly when the spare is better, as defined above, so never for a route that loses more channels. Every such switch saves a channel from being lost or from being below its margin, or with no channels, leaves a cut route for a whole one. The spare may still lose a channel that the main route carries | What `status` shows |
-| **Waiting.** Traffic returns exactly when the main route has been free of faults and windows for the whole waiting period. Before each command, a wait that's running loses exactly the time that has passed on the monotonic clock. No command shortens it, and any fault or window on the main route starts it again | Handing `--wait` to the link, and the clock's first reading |
-| **Windows.** A route with an open window never carries traffic. `begin` and `end` are refused exactly for the reasons above, and then change nothing. `begin` only moves traffic to a route that gives every channel its margin. Each is logged before the switch that it causes | Handing the command to the link, wording the reply, and what `status` shows |
-| **The report.** Each window starts a count from nothing. Until it finishes, every channel has a line unless 1,000 names already do. A line gains exactly the time that its channel spends lost or degraded on the route that carries the traffic, and never more than the count's length. No line is removed, and no total lowered. The length and the switches are exact. The count finishes when the window has ended and traffic is on the main route, which for a return is when it was due, and then stays as it is | `worst`, the order of the lines, that no other name has one, and what `report` shows |
+The proofs don't rule out a panic, which would end one connection and leave the link as it was. That the clock never goes back is checked on every command.
 
-The power and noise figures are only tested, and so is the rule that channels together never get more than an amplifier has. So are parsing and the closing of connections. That the clock never goes back is checked on every command.
+**Adding**
+- A channel is accepted exactly when its name and color are free and every channel would have its margin on both routes, with any cuts spliced.
+- A refusal changes nothing. It gives the first reason that applies, in the order name, color, main route, spare. On a route, it names the oldest channel that would fall short.
 
+**Other changes**
+- A cut, splice, bend, gain or drop is accepted exactly when what it names exists, and changes no other setting or channel.
+
+**Undo**
+- An accepted `undo` sets every span, amplifier and channel exactly as it was before the latest accepted change, with the channels in their order.
+- There's nothing to undo on a new link, or after an accepted `undo`, `begin` or `end`. Time, refusals and commands that only show something don't affect what there is to undo.
+- `undo` is refused exactly when there's nothing to undo, or when a returning channel would take another from having its margin to not having it, with any cuts spliced. This doesn't protect a channel that's already below its margin, which `undo` can leave lost.
+- A refusal changes nothing. Which reason and channel it gives is only tested.
+
+**Shutdown**
+- An amplifier is shut down exactly when the span that it feeds is cut. It's on exactly when neither that span nor an earlier one is cut.
+- Light reaches the receivers exactly when no span is cut.
+
+**Alarms**
+- A route's alarm is its cut nearest to the transmitters, or else `channels-lost` if any channel is lost, or else `low-margin` if any is below its margin.
+- A cut at or beyond an earlier one raises nothing. Any other cut raises one alarm, for its span, in place of any that the route had.
+
+**Switching**
+- With no window open, traffic leaves the main route exactly when the spare is better, as "The model" defines it. The counts that decide this are exact.
+- Every such switch saves a channel from being lost or from being below its margin. With no channels, it leaves a cut route for a whole one.
+- Traffic never leaves for a spare that loses more channels, though the spare may lose one that the main route carries.
+- With no window open, cutting the main route under traffic causes a switch exactly when the spare is whole and can carry at least one channel. With no channels, it's enough that the spare is whole.
+
+**Waiting**
+- Traffic returns exactly when the main route has been free of faults and windows for the whole waiting period.
+- A running wait goes down by exactly the time that passes. No command shortens it, and any fault or window on the main route starts it again.
+- Handing `--wait` to the link, and reading the clock when the server starts, are only tested.
+
+**Windows**
+- A route with an open window never carries traffic.
+- `begin` only moves traffic to a route that gives every channel its margin.
+- `begin` and `end` are refused exactly for the reasons under "Maintenance windows", and then change nothing.
+
+**The log**
+- It's handed each alarm that's raised or cleared, each beginning and end of a window, and each switch, once, and nothing else. A window's beginning or end comes before the switch that it causes.
+- Entries are numbered from 1. Each has the time of its command, or for a return, the time that it was due.
+- Storing the entries, and keeping the last 1,000, is only tested.
+
+**The report**
+- Each window starts a count from nothing. Until it finishes, every channel has a line, unless 1,000 names already do.
+- A line gains exactly the time that its channel spends lost or degraded on the route that carries the traffic. No line is removed, and no total is lowered.
+- The count's length and its number of switches are exact, and no channel's harm adds up to more than that length.
+- The count finishes at the moment when the window has ended and traffic is on the main route, and then stays as it is.
+- `worst`, the order of the lines, and that there are no extra lines, are only tested.
+
+### The tests
 - src/optics.tests compares the figures with budgets worked by hand.
 - src/commands.tests runs random rehearsals against a separate model. After every step it compares the reply, and all of `status`, `alarms`, `events`, `report`, `channels`, `amps` and `receivers`. It also compares the figures over the whole range of every setting.
 - src/windows.tests runs whole maintenance jobs, and checks their reports to the millisecond.
