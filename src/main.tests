@@ -400,6 +400,20 @@ test "another caller can undo a change, after refusals, questions and time" with
   })
 }
 
+test "a caller sees that undo takes back another caller's change" with scenarios {
+  with_server(["--wait", "10s"], () => {
+    expect ask("add cards 24 400g\nbegin main") == ["ok", "ok"]
+    expect ask("cut spare 2\ngain main 2 5") == ["ok", "ok"]
+    expect ask_as("other", "splice spare 2") == ["ok"]
+
+    expect ask("latest") == ["ok 1", "change=splice route=spare span=2"]
+    expect field(ask("status")[1], "traffic") == "good"
+    expect ask("undo") == ["ok 1", "change=splice route=spare span=2"]
+    expect field(ask("status")[1], "traffic") == "lost"
+    expect ask("latest\nundo") == ["ok 0", "err nothing-to-undo"]
+  })
+}
+
 test "of clients that undo at once, only one does" with scenarios {
   with_server([], () => {
     expect ask("cut spare 3\ncut spare 1") == ["ok", "ok"]

@@ -123,6 +123,17 @@ test "a channel doesn't come back if that would push another below its margin" {
   }
 }
 
+test "a drop that can't be undone still shows all that it takes to add the channel again" {
+  var state = crowded_state()
+  state.order(["bend spare 1 0.5", "drop video"])
+  expect state.ask("undo")
+    == ["err too-little-margin channel=cards route=spare margin=2.90 required=3.00"]
+  expect state.ask("latest")
+    == ["ok 1", "change=drop channel=video color=27 rate=100g required=0.00 power=13.00"]
+  state.order(["bend spare 1 0", "add video 27 100g 0 13"])
+  expect state.ask("channels")[1].ends_with(" main=5.96 spare=3.28")
+}
+
 test "a channel comes back unless it's what takes another's margin" {
   (damage, name) = each(
     ("bend spare 1 0.37", "video"),  // Cards is left with exactly its margin.
