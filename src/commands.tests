@@ -128,6 +128,15 @@ type Reversal =
   | bend(side: Side, index: Size, loss: F64)
   | gain(side: Side, index: Size, gain: F64)
 
+// `line` is how `latest` and `undo` name the command.
+data ModelChange { reversal: Reversal, line: Text }
+
+fn ModelChange.of_channel(reversal: Reversal, verb: Str, channel: Channel) -> ModelChange {
+  line = "change={verb} channel={channel.name} color={channel.color} rate={rate_label(channel)}"
+    + " required={F64(channel.required_margin).to_fixed(2)} power={F64(channel.power).to_fixed(2)}"
+  ModelChange { reversal, line }
+}
+
 data Model {
   routes: [ModelRoute; 2],
   waiting_period: Duration,
@@ -139,7 +148,7 @@ data Model {
   alarms: [Text?; 2] = [none, none],  // each route's line in the reply to `alarms`
   events: List<Text> = [],
   count: ModelCount? = none,
-  to_undo: Reversal? = none,
+  to_undo: ModelChange? = none,
 }
 
 fn Model.main_has_fault(self) -> Bool { @routes[0].trouble(@channels) != (0, 0, false) }
@@ -257,9 +266,46 @@ fn Model.add(edit self, new: Channel) -> Text {
   }
 
   @channels.push(new)
-  @to_undo = :remove(new.name)
+  @to_undo = ModelChange.of_channel(:remove(new.name), "add", new)
   "ok"
 }
+
+// These return the command that does the same.
+fn Model.drop(edit self, place: Size) -> Text {
+  dropped = @channels.remove(place)
+  @to_undo = ModelChange.of_channel(:put_back(place, dropped), "drop", dropped)
+  "drop {dropped.name}"
+}
+
+fn Model.set_cut(edit self, side: Side, index: Size, is_cut: Bool) -> Text {
+  verb = if is_cut { "cut" } else { "splice" }
+  @to_undo = ModelChange {
+    reversal: :cut(side, index, replace(edit @routes[Int(side)].cuts[index], is_cut)),
+    line: "change={verb} route={side} span={index + 1}",
+  }
+
+  "{verb} {side} {index + 1}"
+}
+
+fn Model.set_bend(edit self, side: Side, index: Size, loss: F64) -> Text {
+  @to_undo = ModelChange {
+    reversal: :bend(side, index, replace(edit @routes[Int(side)].bends[index], loss)),
+    line: "change=bend route={side} span={index + 1} bend={loss.to_fixed(2)}",
+  }
+
+  "bend {side} {index + 1} {loss}"
+}
+
+fn Model.set_gain(edit self, side: Side, index: Size, gain: F64) -> Text {
+  @to_undo = ModelChange {
+    reversal: :gain(side, index, replace(edit @routes[Int(side)].gains[index], gain)),
+    line: "change=gain route={side} amp={index + 1} set={gain.to_fixed(2)}",
+  }
+
+  "gain {side} {index + 1} {gain}"
+}
+
+fn Model.latest(self) -> Text { @to_undo.map(change => "ok 1\n{change.line}") else "ok 0" }
 
 fn Model.refusal_to_put_back(self, place: Size, dropped: Channel) -> Text? {
   proposed = @channels[..place] + [dropped] + @channels[place..]
@@ -278,8 +324,8 @@ fn Model.refusal_to_put_back(self, place: Size, dropped: Channel) -> Text? {
 }
 
 fn Model.undo(edit self) -> Text {
-  reversal = @to_undo else return "err nothing-to-undo"
-  match reversal {
+  change = @to_undo else return "err nothing-to-undo"
+  match change.reversal {
     :remove(name) => @channels.retain(channel => channel.name != name)
     :put_back(place, dropped) => {
       if @refusal_to_put_back(place, dropped) is some(reply) { return reply }
@@ -291,7 +337,7 @@ fn Model.undo(edit self) -> Text {
   }
 
   @to_undo = none
-  "ok"
+  "ok 1\n{change.line}"
 }
 
 fn Model.begin(edit self, side: Side) -> Text {
@@ -317,7 +363,7 @@ data Step { command: Text, reply: Text = "ok" }
 // Takes one random step. Repairs are likelier than damage, so that waits often finish.
 fn Model.take_step(edit self, edit rng: random.Rng) -> Step {
   side = Side.all[rng.below(2)]
-  edit plain = @routes[Int(side)]
+  plain = @routes[Int(side)]
   index = rng.below(plain.km.size)
   match rng.below(18) {
     0..=2 => {
@@ -337,39 +383,13 @@ fn Model.take_step(edit self, edit rng: random.Rng) -> Step {
         return Step { command: "drop c0", reply: "err no-such-channel" }
       }
 
-      place = rng.below(@channels.size)
-      dropped = @channels.remove(place)
-      @to_undo = :put_back(place, dropped)
-      Step { command: "drop {dropped.name}" }
+      Step { command: @drop(rng.below(@channels.size)) }
     }
-    4 => {
-      @to_undo = :cut(side, index, plain.cuts[index])
-      plain.cuts[index] = rng.below(2) == 0
-      verb = if plain.cuts[index] { "cut" } else { "splice" }
-      Step { command: "{verb} {side} {index + 1}" }
-    }
-    5 => {
-      @to_undo = :bend(side, index, plain.bends[index])
-      plain.bends[index] = F64(rng.below(15))
-      Step { command: "bend {side} {index + 1} {plain.bends[index]}" }
-    }
-    6 => {
-      amp = rng.below(plain.gains.size)
-      @to_undo = :gain(side, amp, plain.gains[amp])
-      plain.gains[amp] = F64(10 + rng.below(14))
-      Step { command: "gain {side} {amp + 1} {plain.gains[amp]}" }
-    }
-    7 | 8 => {
-      @to_undo = :bend(side, index, plain.bends[index])
-      plain.bends[index] = 0.0
-      Step { command: "bend {side} {index + 1} 0" }
-    }
-    9 => {
-      cut = plain.cuts.find(true) else index
-      @to_undo = :cut(side, cut, plain.cuts[cut])
-      plain.cuts[cut] = false
-      Step { command: "splice {side} {cut + 1}" }
-    }
+    4 => Step { command: @set_cut(side, index, rng.below(2) == 0) }
+    5 => Step { command: @set_bend(side, index, F64(rng.below(15))) }
+    6 => Step { command: @set_gain(side, rng.below(plain.gains.size), F64(10 + rng.below(14))) }
+    7 | 8 => Step { command: @set_bend(side, index, 0.0) }
+    9 => Step { command: @set_cut(side, plain.cuts.find(true) else index, false) }
     10 => match rng.below(3) {
       0 => Step { command: "cut {side} {plain.km.size + 1}", reply: "err no-such-span" }
       1 => Step { command: "gain {side} {plain.km.size + 2} 0", reply: "err no-such-amp" }
@@ -491,6 +511,7 @@ fn rehearse(seed: u64, waiting_period: WaitingPeriod) -> List<Text> {
     model.settle()
     state.catch_up(start + model.now)
     expect ask(edit state, step.command) == step.reply
+    expect ask(edit state, "latest") == model.latest()
     compare_link(state.link, model)
 
     expect list(edit state, "status") == model.status()
@@ -545,6 +566,10 @@ test "a few rehearsals reach every refusal, alarm and switch" {
     expect transcript.contains(words)
   }
 
+  for verb in ["add", "drop", "cut", "splice", "bend", "gain"] {
+    expect transcript.contains("change={verb} ")
+  }
+
   for side in Side.all {
     expect transcript.contains("switched route={side}")
     expect transcript.contains("ended route={side}")
@@ -578,12 +603,10 @@ test "the server and the model refuse to bring back the same channels" {
       expect ask(edit state, "bend {side} 1 {bend}") == "ok"
     }
 
-    place = rng.below(model.channels.size)
-    dropped = model.channels.remove(place)
-    model.to_undo = :put_back(place, dropped)
-    expect ask(edit state, "drop {dropped.name}") == "ok"
+    expect ask(edit state, model.drop(rng.below(model.channels.size))) == "ok"
     reply = model.undo()
     expect ask(edit state, "undo") == reply
+    expect ask(edit state, "latest") == model.latest()
     expect state.link.channels == model.channels
     replies.push(reply)
   }
