@@ -1,7 +1,7 @@
 # Notes
 
 ## Open questions about the spec
-Should `undo` bring back a dropped channel even where that pushes another below its margin? The ticket says that it's added again, and doesn't mention rule 1, so rule 1 stands and that `undo` is refused with `too-little-margin`. For example, `add cards 24 400g`, three channels of `100g 0 13` on colors 25 to 27, and `bend spare 1 0.5` leave cards with 2.90 dB of its 3.00. Dropping one of the three gives it 3.52, and `undo` would take that away again. The cost is that this drop can't be undone, since any change that makes room becomes the latest.
+None.
 
 ## Rules that must always hold
 1. A new channel never pushes an existing one below its margin, on either route, and nor does one that `undo` adds again. A refused one changes nothing.
@@ -13,6 +13,7 @@ Should `undo` bring back a dropped channel even where that pushes another below 
 7. A route with an open window never carries traffic, even if the other one fails. `begin` never moves traffic onto a route with a fault. A refused command changes nothing.
 8. The report neither hides nor invents harm. Every moment that a listed channel spends lost or degraded during the count is counted once, and no other. Within a count, nothing lowers a total, and a finished report stays as it is.
 9. After an accepted `undo`, every span, amplifier and channel is set exactly as it was before the undone command. A refused `undo` changes nothing.
+10. `latest` names exactly the change that `undo` would take back, even where `undo` would be refused. An accepted `undo` names the one that it did take back, and looking changes nothing.
 
 ## Other rules
 - Each channel has its own required margin, which applies on both routes. A new channel has to have its own margin too.

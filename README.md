@@ -52,7 +52,8 @@ A command is one line, in either case. The reply is `ok`, or `ok N` followed by 
 | `cut ROUTE SPAN`, `splice ROUTE SPAN` | Cuts a fiber, or mends the cut |
 | `bend ROUTE SPAN LOSS` | Sets a span's extra loss, from 0 (straight) to 40 |
 | `gain ROUTE AMP GAIN` | Sets an amplifier's gain, from 0 to 35 |
-| `undo` | Takes back the latest accepted `add`, `drop`, `cut`, `splice`, `bend` or `gain` |
+| `undo` | Takes back the latest accepted `add`, `drop`, `cut`, `splice`, `bend` or `gain`, and names it |
+| `latest` | Names the change that `undo` would take back |
 | `begin ROUTE`, `end` | Takes a route out of service for a maintenance window, or puts it back |
 | `status` | The active route, whether traffic is `good`, `degraded` or `lost`, the seconds until it returns, and each route's first broken span. While a window is open, a fourth line names its route |
 | `channels` | Each channel's margin on both routes, or `none` where there's no light |
@@ -67,9 +68,16 @@ The reasons are `usage`, `no-such-span`, `no-such-amp`, `no-such-channel`, `name
 ## Undoing a slip
 `undo` sets every span, amplifier and channel as it was before the latest change, whichever caller made it. A dropped channel comes back with all of its figures, in its old place. A change that was accepted but did nothing, such as a second cut of one span, is still the latest.
 
-It goes back one step only. It answers `err nothing-to-undo` on a fresh server, and after an accepted `undo`, `begin` or `end`, until the next change. Refused commands, those that only show something, and time make no difference to it.
+An accepted `undo` answers `ok 1` and a line for the change that it took back. `latest` gives that same reply beforehand, or `ok 0` if there's nothing to undo. Another caller can still make a change between the two, so read what `undo` says as well. The line gives the command as it was accepted, with two decimals to each figure, so LOSS and GAIN are what it set and not what `undo` puts back:
 
-**A drop can't always be undone.** If the returning channel would push another below its margin, on either route with any cuts spliced, `undo` is refused with `too-little-margin`, worded as for `add`. That takes a link where the other channel was already short before the drop, and the drop cured it.
+    change=add|drop channel=NAME color=COLOR rate=RATE required=MARGIN power=POWER
+    change=cut|splice route=ROUTE span=SPAN
+    change=bend route=ROUTE span=SPAN bend=LOSS
+    change=gain route=ROUTE amp=AMP set=GAIN
+
+`undo` goes back one step only. It answers `err nothing-to-undo` on a fresh server, and after an accepted `undo`, `begin` or `end`, until the next change. Refused commands, those that only show something, and time make no difference to it.
+
+**A drop can't always be undone.** If the returning channel would push another below its margin, on either route with any cuts spliced, `undo` is refused with `too-little-margin`, worded as for `add`. That takes a link where the other channel was already short before the drop, and the drop cured it. `latest` still shows the drop, with all that you need to add the channel again. Ask before you make room for it, since that change becomes the latest.
 
 Alarms and traffic follow as they do after any other change, so traffic that a slip moved still waits in full. The log and the report keep what they have, and the log gains only what `undo` causes.
 

@@ -42,8 +42,9 @@ pub fn run(edit state: State, request: Request) -> Text {
   // Only an accepted command affects what there is to undo, and `undo` puts back exactly that.
   claim match request {
     :add(_) | :drop(_) | :work(_, _) if result == "ok" => state.link.undoes_to(old state.link)
-    :undo if result == "ok" => (old state.link).undoes_to(state.link) and state.link.earlier is none
-    :begin(_) | :end if result == "ok" => state.link.earlier is none
+    :undo if result.starts_with("ok") =>
+      (old state.link).undoes_to(state.link) and state.link.latest is none
+    :begin(_) | :end if result == "ok" => state.link.latest is none
     else => identical(state.link, old state.link)
   }
 
@@ -67,6 +68,7 @@ pub fn run(edit state: State, request: Request) -> Text {
       "ok"
     }
     :undo => {
+      reply = listing(reports.latest(state.link))
       state.change_link(link => link.undo()) catch e {
         return match e {
           NothingToUndo(_) => "err nothing-to-undo"
@@ -74,8 +76,9 @@ pub fn run(edit state: State, request: Request) -> Text {
         }
       }
 
-      "ok"
+      reply
     }
+    :latest => listing(reports.latest(state.link))
     :begin(side) => {
       state.change_link(link => link.begin(side)) catch refusal {
         return "err {describe_begin_refusal(refusal)}"

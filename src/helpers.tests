@@ -29,6 +29,11 @@ pub fn TestState.order(edit self, changes: [Str]) {
   for change in changes { expect @ask(change) == ["ok"] }
 }
 
+// `latest` and then `undo` both have to name the change.
+pub fn TestState.undo(edit self, change: Str) {
+  for command in ["latest", "undo"] { expect @ask(command) == ["ok 1", "change={change}"] }
+}
+
 pub fn TestState.shows(edit self) -> Text { @ask("status")[1] }
 
 pub fn TestState.events(edit self) -> List<Text> {

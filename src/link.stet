@@ -11,14 +11,20 @@ import ./units { Db }
 // All that callers set. It leaves out the switch, since `undo` can't take back a fault or a wait.
 pub data Settings { main: Route, spare: Route, channels: List<Channel> }
 
+// An accepted command that `undo` can take back. A drop has the whole channel that it removed.
+pub type Change = add(Channel) | drop(Channel) | work(Side, Work)
+
+// The latest change, and the settings that it found, which `undo` would put back.
+pub data Latest { change: Change, earlier: Settings }
+
 pub type Link {
   pub readonly main: Route,
   pub readonly spare: Route,
   pub readonly channels: List<Channel> = [],  // in the order that they were added
   pub readonly protection: Protection,
 
-  // What `undo` would put back. Frozen keeps it out of the copy that every command makes.
-  pub readonly earlier: Frozen<Settings>? = none,
+  // Frozen keeps this out of the copy that every command makes.
+  pub readonly latest: Frozen<Latest>? = none,
 }
   // The switch always acts on the routes and channels as they are now.
   claim @protection.main == assess(@main, @channels)
@@ -74,7 +80,7 @@ pub type Link {
   claim are_distinct(@channels)
 
   // What `undo` would put back is as sound, and differs in its routes or its channels but not both.
-  claim if @earlier is some(earlier) {
+  claim if @latest?.earlier is some(earlier) {
     are_distinct(earlier.channels)
       and (earlier.channels == @channels or (earlier.main == @main and earlier.spare == @spare))
   }
@@ -90,7 +96,7 @@ spec fn are_distinct(channels: [Channel]) -> Bool {
 
 // `undo` would set every span, amplifier and channel as it is in `link`.
 pub spec fn Link.undoes_to(self, link: Link) -> Bool {
-  @earlier is some(earlier)
+  @latest?.earlier is some(earlier)
     and earlier.main == link.main
     and earlier.spare == link.spare
     and earlier.channels == link.channels
@@ -115,7 +121,7 @@ pub data NothingToUndo {}
 
 pub fn Link.new(take main: Route, take spare: Route, waiting_period: WaitingPeriod) -> Link {
   claim result.main == main and result.spare == spare and result.channels.is_empty()
-  claim result.protection.waiting_period == waiting_period and result.earlier is none
+  claim result.protection.waiting_period == waiting_period and result.latest is none
   claim if main.first_cut() is none { result.protection.active is :main }
 
   var protection = Protection.new(waiting_period)
@@ -184,7 +190,7 @@ pub fn Link.work_on(edit self, side: Side, work: Work) fails NotOnRoute {
     :spare => @spare.apply(work)
   }
 
-  @earlier = Frozen.of(earlier)
+  @latest = Frozen.of(Latest { change: :work(side, work), earlier })
   reassess(edit @protection, @main, @spare, @channels)
 }
 
@@ -207,7 +213,7 @@ pub fn Link.add(edit self, channel: Channel) fails Refusal {
   }
 
   admitted = admission.admit(@main, @spare, @channels, channel)
-  @earlier = Frozen.of(@settings())
+  @latest = Frozen.of(Latest { change: :add(channel), earlier: @settings() })
   @channels = admitted
   reassess(edit @protection, @main, @spare, @channels)
 }
@@ -219,7 +225,7 @@ pub fn Link.drop(edit self, name: Str) fails NoSuchChannel {
   claim @main == old @main and @spare == old @spare
 
   index = @channels.find_where(channel => channel.name == name) else fail NoSuchChannel {}
-  @earlier = Frozen.of(@settings())
+  @latest = Frozen.of(Latest { change: :drop(@channels[index]), earlier: @settings() })
   _ = @channels.remove(index)
   reassess(edit @protection, @main, @spare, @channels)
 }
@@ -228,18 +234,18 @@ pub fn Link.undo(edit self) fails NothingToUndo | Refusal {
   claim if fails {
     identical(self, old self)
   } else {
-    (old self).undoes_to(self) and @earlier is none
+    (old self).undoes_to(self) and @latest is none
   }
 
   // It's only refused for a returning channel that would take another's margin.
   claim succeeds
-    == ((old @earlier) is some(settings)
+    == ((old @latest)?.earlier is some(settings)
       and if settings.channels.size > (old @channels).size {
         keeps_margins((old @main).spliced(), old @channels, settings.channels)
           and keeps_margins((old @spare).spliced(), old @channels, settings.channels)
       })
 
-  earlier = @earlier else fail NothingToUndo {}
+  earlier = @latest?.earlier else fail NothingToUndo {}
   if earlier.channels.size > @channels.size {
     admission.readmit(@main, @spare, @channels, earlier.channels)
   }
@@ -247,13 +253,13 @@ pub fn Link.undo(edit self) fails NothingToUndo | Refusal {
   @main = earlier.main
   @spare = earlier.spare
   @channels = earlier.channels
-  @earlier = none
+  @latest = none
   reassess(edit @protection, @main, @spare, @channels)
 }
 
 pub fn Link.begin(edit self, side: Side) fails BeginRefusal {
   claim @main == old @main and @spare == old @spare and @channels == old @channels
-  claim if fails { identical(self, old self) } else { @earlier is none }
+  claim if fails { identical(self, old self) } else { @latest is none }
 
   // It's refused for the first reason that's true, and for no other.
   spec before = old @protection
@@ -281,12 +287,12 @@ pub fn Link.begin(edit self, side: Side) fails BeginRefusal {
   }
 
   @protection.begin(side)
-  @earlier = none
+  @latest = none
 }
 
 pub fn Link.end(edit self) fails NoWindow {
   claim @main == old @main and @spare == old @spare and @channels == old @channels
-  claim if fails { identical(self, old self) } else { @earlier is none }
+  claim if fails { identical(self, old self) } else { @latest is none }
 
   spec before = old @protection
   claim succeeds == (before.window is not none)
@@ -304,14 +310,14 @@ pub fn Link.end(edit self) fails NoWindow {
   }
 
   @protection.end()
-  @earlier = none
+  @latest = none
 }
 
 pub fn Link.pass_time(edit self, elapsed: Duration) {
   require elapsed >= 0s
 
   claim @main == old @main and @spare == old @spare and @channels == old @channels
-  claim identical(@earlier, old @earlier)
+  claim identical(@latest, old @latest)
   claim @protection.wait_left >= old @protection.wait_left - elapsed
 
   // Traffic does return, once the main route has been good and in service for long enough.

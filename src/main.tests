@@ -382,9 +382,10 @@ test "a window outlasts its caller, and another caller can end it" with scenario
   })
 }
 
-test "a fresh server has nothing to undo, and says how undo is used" with scenarios {
+test "a fresh server has nothing to undo, and says how undo and latest are used" with scenarios {
   with_server(["--wait", "10s"], () => {
     expect ask("undo\nundo 2") == ["err nothing-to-undo", "err usage undo"]
+    expect ask("latest\nlatest 1") == ["ok 0", "err usage latest"]
     expect ask("help").has("undo")
   })
 }
@@ -395,7 +396,7 @@ test "another caller can undo a change, after refusals, questions and time" with
     expect ask("cut main 9\nend\nstatus")[..3] == ["err no-such-span", "err no-window", "ok 3"]
     close("operator")
     wait(30s)
-    expect ask_as("other", "undo") == ["ok"]
+    expect ask_as("other", "undo") == ["ok 1", "change=bend route=spare span=3 bend=0.50"]
     expect ask_as("other", "spans spare")[3] == "span=3 km=95 loss=20.00 bend=0.00 fiber=whole"
   })
 }
@@ -417,9 +418,24 @@ test "a caller sees that undo takes back another caller's change" with scenarios
 test "of clients that undo at once, only one does" with scenarios {
   with_server([], () => {
     expect ask("cut spare 3\ncut spare 1") == ["ok", "ok"]
-    replies = simulate(only: [], () => tasks.map_index(3, i => ask_as("client-{i}", "undo")[0]))
-    expect replies.sorted() == ["err nothing-to-undo", "err nothing-to-undo", "ok"]
+    replies = simulate(only: [], () => tasks.map_index(3, i => ask_as("client-{i}", "undo")))
+    expect replies.map(reply => reply.join("\n")).sorted()
+      == ["err nothing-to-undo", "err nothing-to-undo", "ok 1\nchange=cut route=spare span=1"]
     expect ask("alarms") == ["ok 1", "route=spare alarm=fiber-cut span=3"]
+  })
+}
+
+test "undo names what it took back, though another caller makes a change at once" with scenarios {
+  with_server([], () => {
+    expect ask("cut spare 3") == ["ok"]
+    replies = simulate(only: [], () => {
+      tasks.map(["undo", "cut spare 1"], command => ask_as(command, command))
+    })
+
+    (undone, kept) = if replies[0][1].ends_with("span=1") { (1, 3) } else { (3, 1) }
+    expect replies == [["ok 1", "change=cut route=spare span={undone}"], ["ok"]]
+    expect ask("spans spare").filter(line => line.ends_with("=cut")).map(cut => field(cut, "span"))
+      == ["{kept}"]
   })
 }
 
@@ -442,7 +458,7 @@ test "a mistake in a command leaves the connection open" with scenarios {
 test "help lists every command" with scenarios {
   with_server([], () => {
     expect ask("help")[1..].map(line => "{line.cut(' ').0}").join(" ")
-      == "add drop cut splice bend gain undo begin end"
+      == "add drop cut splice bend gain undo latest begin end"
         + " status alarms events report channels spans amps receivers help"
   })
 }

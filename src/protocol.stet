@@ -8,6 +8,7 @@ pub type Request =
   | drop(Name)
   | work(Side, Work)
   | undo
+  | latest
   | begin(Side)
   | end
   | status
@@ -28,6 +29,7 @@ pub table Verb | usage: Str {
   bend         | "bend main|spare SPAN LOSS(0..40)"
   gain         | "gain main|spare AMP GAIN(0..35)"
   undo         | "undo"
+  latest       | "latest"
   begin        | "begin main|spare"
   end          | "end"
   status       | "status"
@@ -62,6 +64,7 @@ fn parse_arguments(verb: Verb, arguments: [Str]) -> Request? {
     (:gain, [side, amp, gain]) =>
       :work(try Side.from_name(side), :gain(try number(amp), try Gain.of(try Db.read(gain))))
     (:undo, []) => :undo
+    (:latest, []) => :latest
     (:begin, [side]) => :begin(try Side.from_name(side))
     (:end, []) => :end
     (:status, []) => :status

@@ -52,6 +52,7 @@ test "a word too many is refused" {
     "bend main 1 2",
     "gain main 1 2",
     "undo",
+    "latest",
     "begin main",
     "end",
     "status",

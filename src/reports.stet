@@ -1,8 +1,9 @@
 // The lines that callers read. Each is a row of key=value pairs.
 import ./alarms { Alarm, root_alarm }
+import ./channel { Channel }
 import ./count { Count }
 import ./health { Health }
-import ./link { Link }
+import ./link { Change, Link }
 import ./optics { Amp }
 import ./route { Route, Side }
 import ./state { LogEntry }
@@ -41,6 +42,9 @@ pub fn log_line(entry: LogEntry) -> Text {
   "number={entry.number} at={seconds(entry.at)} event={what}"
 }
 
+// The change that `undo` would take back, if there is one.
+pub fn latest(link: Link) -> List<Text> { [describe_change(link.latest?.change else return [])] }
+
 pub fn report(count: Count) -> List<Text> {
   var lines: List<Text> = [
     "route={count.side} state={count.stage} length={seconds(count.length)}"
@@ -60,9 +64,7 @@ pub fn channels(link: Link) -> List<Text> {
   main = optics.trace(link.main, link.channels)
   spare = optics.trace(link.spare, link.channels)
   List.filled_by(link.channels.size, index => {
-    channel = link.channels[index]
-    "channel={channel.name} color={channel.color} rate={channel.rate.label}"
-      + " required={channel.required_margin}"
+    describe_channel(link.channels[index])
       + " main={figure(main.margin(index))} spare={figure(spare.margin(index))}"
   })
 }
@@ -106,6 +108,22 @@ fn seconds(duration: Duration) -> Text {
 
   ms = duration.round_up(1ms).ms()
   "{ms / 1000}.{(ms % 1000).zero_pad(3)}"
+}
+
+fn describe_channel(channel: Channel) -> Text {
+  "channel={channel.name} color={channel.color} rate={channel.rate.label}"
+    + " required={channel.required_margin}"
+}
+
+fn describe_change(change: Change) -> Text {
+  match change {
+    :add(channel) => "change=add {describe_channel(channel)} power={channel.power}"
+    :drop(channel) => "change=drop {describe_channel(channel)} power={channel.power}"
+    :work(side, :cut(span)) => "change=cut route={side} span={span}"
+    :work(side, :splice(span)) => "change=splice route={side} span={span}"
+    :work(side, :bend(span, loss)) => "change=bend route={side} span={span} bend={loss}"
+    :work(side, :gain(amp, gain)) => "change=gain route={side} amp={amp} set={gain}"
+  }
 }
 
 fn describe_alarm(side: Side, alarm: Alarm) -> Text {

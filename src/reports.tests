@@ -1,5 +1,3 @@
-import ./channel { Channel }
-
 fn new_link() -> Link { Link.new(Route.new([80]), Route.new([90, 90]), 5m) }
 
 test seconds {

@@ -43,7 +43,7 @@ pub fn State.new(take link: Link, started: MonotonicTime) -> State { State { lin
 pub fn State.catch_up(edit self, now: MonotonicTime) {
   claim @uptime == now - @started and @started == old @started
   claim @link.main == old @link.main and @link.spare == old @link.spare
-  claim @link.channels == old @link.channels and identical(@link.earlier, old @link.earlier)
+  claim @link.channels == old @link.channels and identical(@link.latest, old @link.latest)
 
   // The wait loses exactly the time since the last call, unless the main route has a fault or a
   // window.

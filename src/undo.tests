@@ -3,7 +3,8 @@ import ./helpers { TestState, backup, cards, new_state }
 
 test "undo goes back one step only" {
   var state = new_state()
-  state.order([cards, "gain main 2 16", "gain main 2 18", "undo"])
+  state.order([cards, "gain main 2 16", "gain main 2 18"])
+  state.undo("gain route=main amp=2 set=18.00")
   amp = "amp=2 set=16.00 state=on gain=16.00 in=-15.00 out=1.00"
   expect state.ask("amps main")[2] == amp
   expect state.ask("channels")[1].ends_with(" main=6.02 spare=3.84")
@@ -12,9 +13,37 @@ test "undo goes back one step only" {
   expect state.ask("events") == ["ok 0"]
 }
 
+test "latest gives the last accepted change, as it was accepted" {
+  var state = new_state()
+  expect state.ask("latest") == ["ok 0"]
+  state.order(["ADD Cards 24 400G"])
+  expect state.ask("latest")
+    == ["ok 1", "change=add channel=cards color=24 rate=400g required=3.00 power=2.00"]
+
+  state.order(["bend spare 1 0.5"])
+  expect state.ask("cut main 9") == ["err no-such-span"]
+  expect state.ask("latest") == ["ok 1", "change=bend route=spare span=1 bend=0.50"]
+
+  state.order(["gain main 2 16"])
+  state.undo("gain route=main amp=2 set=16.00")
+  expect state.ask("amps main")[2].starts_with("amp=2 set=17.00 ")
+
+  state.order(["cut spare 2", "cut spare 2"])
+  expect state.ask("latest") == ["ok 1", "change=cut route=spare span=2"]
+  state.order(["begin spare"])
+  expect state.ask("latest") == ["ok 0"]
+}
+
+test "a power below 0 keeps its sign" {
+  var state = new_state()
+  state.order(["add faint 1 100g 0.25 -0.5"])
+  state.undo("add channel=faint color=1 rate=100g required=0.25 power=-0.50")
+}
+
 test "a mistyped bend has its earlier figure again" {
   var state = new_state()
-  state.order([cards, "bend spare 1 0.5", "bend spare 1 10", "undo"])
+  state.order([cards, "bend spare 1 0.5", "bend spare 1 10"])
+  state.undo("bend route=spare span=1 bend=10.00")
   expect state.ask("spans spare")[1] == "span=1 km=90 loss=19.00 bend=0.50 fiber=whole"
   expect state.ask("channels")[1].ends_with(" spare=3.52")
   expect state.ask("alarms") == ["ok 0"]
@@ -26,7 +55,8 @@ test "a dropped channel comes back as it was, in its old place" {
   var state = new_state()
   state.order([cards, "add backup 1 200g 4 3", "add video 30 100g"])
   before = state.ask("channels")
-  state.order(["drop backup", "undo"])
+  state.order(["drop backup"])
+  state.undo("drop channel=backup color=1 rate=200g required=4.00 power=3.00")
   expect state.ask("channels") == before
   expect before[1..] == [
     "channel=cards color=24 rate=400g required=3.00 main=6.36 spare=3.84",
@@ -37,7 +67,8 @@ test "a dropped channel comes back as it was, in its old place" {
 
 test "an added channel is removed, and can be added again" {
   var state = new_state()
-  state.order([cards, backup, "undo"])
+  state.order([cards, backup])
+  state.undo("add channel=backup color=1 rate=100g required=3.00 power=2.00")
   expect state.ask("channels")
     == ["ok 1", "channel=cards color=24 rate=400g required=3.00 main=6.36 spare=3.84"]
   state.order([backup])
@@ -46,9 +77,11 @@ test "an added channel is removed, and can be added again" {
 test "a span is cut as it was, even if the latest cut did nothing" {
   var state = new_state()
   alarm = "route=spare alarm=fiber-cut span=2"
-  state.order([cards, "cut spare 2", "cut spare 2", "undo"])
+  state.order([cards, "cut spare 2", "cut spare 2"])
+  state.undo("cut route=spare span=2")
   expect state.ask("alarms") == ["ok 1", alarm]
-  state.order(["splice spare 2", "undo"])
+  state.order(["splice spare 2"])
+  state.undo("splice route=spare span=2")
   expect state.ask("alarms") == ["ok 1", alarm]
   expect state.ask("amps spare")[2] == "amp=2 set=19.00 state=shut-down"
   expect state.events() == ["raised {alarm}", "cleared {alarm}", "raised {alarm}"]
@@ -58,7 +91,8 @@ test "undo works inside a window, and reaches back past neither end of it" {
   var state = new_state()
   state.order([cards, "begin spare"])
   expect state.ask("undo") == ["err nothing-to-undo"]
-  state.order(["gain spare 2 5", "undo"])
+  state.order(["gain spare 2 5"])
+  state.undo("gain route=spare amp=2 set=5.00")
   expect state.ask("amps spare")[2] == "amp=2 set=19.00 state=on gain=19.00 in=-17.00 out=2.00"
   expect state.ask("status")[4..] == ["window=spare"]
   state.order(["bend spare 1 0.5", "end"])
@@ -69,7 +103,7 @@ test "traffic that a slip moved still waits in full" {
   var state = new_state()
   state.order([cards, "cut main 1"])
   state.wait(1m)
-  state.order(["undo"])
+  state.undo("cut route=main span=1")
   expect state.shows() == "active=spare traffic=good returns-in=10.000"
   state.wait(10s)
   expect state.shows() == "active=main traffic=good returns-in=none"
@@ -79,7 +113,7 @@ test "undoing a repair is a new fault, whether or not traffic has returned" {
   var state = new_state()
   state.order([cards, "cut main 1", "splice main 1"])
   state.wait(each(9s, 11s))
-  state.order(["undo"])
+  state.undo("splice route=main span=1")
   expect state.shows() == "active=spare traffic=good returns-in=none"
   state.order(["splice main 1"])
   expect state.shows() == "active=spare traffic=good returns-in=10.000"
@@ -89,7 +123,9 @@ test "the report keeps the harm and the lines of what was undone" {
   var state = new_state()
   state.order([cards, "begin main", "bend spare 1 10"])
   state.wait(4s)
-  state.order(["undo", backup, "undo"])
+  state.undo("bend route=spare span=1 bend=10.00")
+  state.order([backup])
+  state.undo("add channel=backup color=1 rate=100g required=3.00 power=2.00")
   state.wait(1s)
   expect state.ask("report")[1..] == [
     "route=main state=open length=5.000 switches=1",
@@ -135,15 +171,20 @@ test "a drop that can't be undone still shows all that it takes to add the chann
 }
 
 test "a channel comes back unless it's what takes another's margin" {
-  (damage, name) = each(
-    ("bend spare 1 0.37", "video"),  // Cards is left with exactly its margin.
-    ("bend spare 1 3", "video"),     // Cards is short either way.
-    ("bend spare 1 3", "cards"),     // Only the returning channel is short.
-    ("cut main 1", "a"),
+  strong = "rate=100g required=0.00 power=13.00"
+  (damage, name, figures) = each(
+    // Cards is left with exactly its margin.
+    ("bend spare 1 0.37", "video", "color=27 {strong}"),
+    // Cards is short either way.
+    ("bend spare 1 3", "video", "color=27 {strong}"),
+    // Only the returning channel is short.
+    ("bend spare 1 3", "cards", "color=24 rate=400g required=3.00 power=2.00"),
+    ("cut main 1", "a", "color=25 {strong}"),
   )
   var state = crowded_state()
   state.order([damage])
   before = state.ask("channels")
-  state.order(["drop {name}", "undo"])
+  state.order(["drop {name}"])
+  state.undo("drop channel={name} {figures}")
   expect state.ask("channels") == before
 }

@@ -43,9 +43,17 @@ fn fill_every_color(edit client: Connection) {
 fn undo_on_a_full_link(edit client: Connection) {
   listings = ["channels", "spans main", "amps spare"]
   before = listings.map(listing => ask(edit client, listing))
-  for slip in ["drop c1", "drop c48", "bend main 32 0.5", "gain spare 33 16"] {
+  for (slip, change) in [
+    ("drop c1", "drop channel=c1 color=1 rate=100g required=3.00 power=2.00"),
+    ("drop c48", "drop channel=c48 color=48 rate=100g required=3.00 power=2.00"),
+    ("bend main 32 0.5", "bend route=main span=32 bend=0.50"),
+    ("gain spare 33 16", "gain route=spare amp=33 set=16.00"),
+  ] {
     order(edit client, slip)
-    order(edit client, "undo")
+    for command in ["latest", "undo"] {
+      check(ask(edit client, command) == ["ok 1", "change={change}"], "{command} after {slip}")
+    }
+
     check(listings.map(listing => ask(edit client, listing)) == before, "undoing {slip}")
   }
 }
