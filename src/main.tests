@@ -482,10 +482,11 @@ test "a line may have 256 bytes, and no more" with scenarios {
 }
 
 // Listens in silence. The connection has to be open just before `limit`, and closed just after.
-fn expect_close_after(client: Str, limit: Duration) {
-  expect not write_bytes(client, "", limit - 1s).is_closed()
-  last_words = write_bytes(client, "", 2s)
-  expect last_words.is_closed() and last_words.bytes().is_empty()
+fn expect_close_after(client: Str, limit: Duration, last_words: Str = "") {
+  early = write_bytes(client, "", limit - 1s)
+  expect not early.is_closed() and early.bytes().is_empty()
+  late = write_bytes(client, "", 2s)
+  expect late.is_closed() and late.bytes() == last_words
 }
 
 test "a connection closes an hour after its last command" with scenarios {
@@ -501,7 +502,7 @@ test "a connection closes after a minute partway through a line" with scenarios 
   (sent, reply) = each(("cut main 1", ""), ("alarms\ncut main 1", "ok 0\n"))
   with_server([], () => {
     expect write_bytes("slow", sent, 100ms).bytes() == reply
-    expect_close_after("slow", 1m)
+    expect_close_after("slow", 1m, "err incomplete-line\n")
     expect ask("alarms") == ["ok 0"]
   })
 }

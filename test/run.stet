@@ -25,10 +25,44 @@ fn order(edit client: Connection, command: Str) {
   check(ask(edit client, command) == ["ok"], command)
 }
 
+fn with_server<E>(command: exec.Command, work: fn() fails E) {
+  :started(server) = exec.start(command, exec.Start { output: :pipe, error: :inherit })
+    else panic("the server didn't start")
+  if Exec.stream(server, :output)?.next() is none { panic("the server didn't start") }
+
+  work()
+  check(exec.stop(server, :term, 10s) is :exited(0), "a clean stop")
+}
+
 fn with_client(port: net.Port, work: fn(edit Connection) fails listener.EndReason) {
   socket = net.connect("127.0.0.1", port)
   var client = listener.wrap_outgoing(socket.id(), 30s)
   work(edit client)
+}
+
+// Sends a script and closes the sending side. Returns all that arrives until the server closes.
+fn pipe(port: net.Port, script: [u8]) -> Text {
+  socket = net.connect("127.0.0.1", port)
+  check(Net.write(socket, script) is :sent, "sending a script")
+  Net.shutdown(socket)
+
+  var replies = List<u8>()
+  loop {
+    outcome = tasks.limit_waits(30s, () => Net.read(socket, edit replies, 4096))
+    if outcome is :closed { return replies.utf8_lossy() }
+    check(outcome is :ok(_), "a close after a script")
+  }
+}
+
+fn forget_the_last_newline(port: net.Port) {
+  script = "add cards 24 400g\nbegin main\ncut main 2\nsplice main 2\nend"
+  check(pipe(port, script) == "ok\n".repeat(4) + "err incomplete-line\n", "an unfinished `end`")
+  check(pipe(port, "status\n").ends_with("\nwindow=main\n"), "the window stays open")
+  check(pipe(port, "latest\n") == "ok 1\nchange=splice route=main span=2\n", "the last whole line")
+
+  check(pipe(port, "end\ndrop cards\n") == "ok\nok\n", "starting over")
+  check(pipe(port, "{script}\n") == "ok\n".repeat(5), "a finished `end`")
+  check(pipe(port, "alarms\n  ") == "ok 0\n", "an unfinished line that's blank")
 }
 
 fn fill_every_color(edit client: Connection) {
@@ -109,25 +143,22 @@ fn main() {
 
   longest = "80,".repeat(31) + "80"
   flags = ["--listen", address, "--main", longest, "--spare", longest, "--wait", "1s"]
-  :started(server) = exec.start(exec.any_program(program, flags), exec.Start {
-    output: :pipe,
-    error: :inherit,
-  }) else panic("the server didn't start")
+  with_server(exec.any_program(program, flags), () => {
+    second = exec.run(exec.any_program(program, flags), timeout: 10s)
+    check(second.status is :exited(1), "a port that's taken")
 
-  if Exec.stream(server, :output)?.next() is none { panic("the server didn't start") }
+    with_client(port, fill_every_color)
+    with_client(port, undo_on_a_full_link)
+    with_client(port, cut_and_wait)
+    _ = tasks.map_index(
+      100,
+      i => with_client(port, client => cut_repeatedly(edit client, i % 32 + 1)),
+    )
+    with_client(port, overflow_the_log)
+    with_client(port, overflow_the_report)
+  })
 
-  second = exec.run(exec.any_program(program, flags), timeout: 10s)
-  check(second.status is :exited(1), "a port that's taken")
-
-  with_client(port, fill_every_color)
-  with_client(port, undo_on_a_full_link)
-  with_client(port, cut_and_wait)
-  _ = tasks.map_index(
-    100,
-    i => with_client(port, client => cut_repeatedly(edit client, i % 32 + 1)),
-  )
-  with_client(port, overflow_the_log)
-  with_client(port, overflow_the_report)
-
-  check(exec.stop(server, :term, 10s) is :exited(0), "a clean stop")
+  with_server(exec.any_program(program, ["--listen", address, "--wait", "10s"]), () => {
+    forget_the_last_newline(port)
+  })
 }
