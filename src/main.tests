@@ -1,6 +1,8 @@
 // These tests run the real main on a simulated network and clock.
 import tasks
-import server/scenarios { checkpoint, close, move_clock, send_sigterm, wait, write_bytes }
+import server/scenarios {
+  checkpoint, close, move_clock, send_sigterm, wait, write_bytes, write_bytes_until,
+}
 
 fn with_server(flags: [Str], scenario: fn()) {
   scenarios.run(main, settings: ["--listen", "127.0.0.1:8090"] + flags, scenario)
@@ -505,6 +507,39 @@ test "a connection closes after a minute partway through a line" with scenarios 
     expect_close_after("slow", 1m, "err incomplete-line\n")
     expect ask("alarms") == ["ok 0"]
   })
+}
+
+// Sends a whole line and then `unfinished`, which nothing follows. Returns all that the caller
+// hears after the first line's reply.
+fn last_words(unfinished: [u8], is_stopping: Bool) -> Text {
+  var heard = write_bytes("caller", concat(["alarms\n", unfinished]), 1s).bytes()
+  if is_stopping { send_sigterm() }
+  rest = write_bytes_until("caller", "", 2h, _ => false)
+  expect rest.is_closed()
+  heard += rest.bytes()
+  expect heard.starts_with("ok 0\n")
+  heard[5..].utf8_lossy()
+}
+
+test "any unfinished line is refused, unless it's blank" (bytes: List<u8>, is_stopping: Bool)
+    with scenarios {
+  unfinished = bytes.filter(byte => byte != '\n').first_items(256)
+  with_server([], () => {
+    expect last_words(unfinished, is_stopping)
+      == if unfinished.all(byte => byte.is_space()) { "" } else { "err incomplete-line\n" }
+  })
+}
+
+test "an unfinished line may have 256 bytes, and no more" with scenarios {
+  (unfinished, reply) = each(
+    ("alarms".pad_end(256), "err incomplete-line\n"),
+    ("alarms".pad_end(256) + "\r", "err incomplete-line\n"),  // That's half of its ending.
+    ("alarms".pad_end(257), "err line-too-long\n"),
+    (" ".repeat(256), ""),
+    (" ".repeat(257), "err line-too-long\n"),
+  )
+  is_stopping = each(false, true)
+  with_server([], () => { expect last_words(unfinished, is_stopping) == reply })
 }
 
 test "a line may take longer than a minute, if it keeps arriving" with scenarios {

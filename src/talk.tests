@@ -26,3 +26,12 @@ test "a full server tells a new client so, and keeps the one that it has" with s
     expect write_bytes("first", "alarms\n", 1s).bytes() == "ok 0\n"
   })
 }
+
+test "a client that loses its place partway through a line is told of both" with scenarios {
+  scenarios.run(serve_one_client, () => {
+    expect write_bytes("slow", "cut main 1", 10s).bytes().is_empty()
+    expect write_bytes("new", "alarms\n", 10s).bytes() == "ok 0\n"
+    evicted = write_bytes("slow", "", 10s)
+    expect evicted.bytes() == "err incomplete-line\nerr server-full\n" and evicted.is_closed()
+  })
+}

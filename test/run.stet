@@ -65,6 +65,29 @@ fn forget_the_last_newline(port: net.Port) {
   check(pipe(port, "alarms\n  ") == "ok 0\n", "an unfinished line that's blank")
 }
 
+// Wherever a script is cut short, its whole lines are answered and carried out, and the rest is
+// refused unless it's blank.
+fn cut_a_script_short(port: net.Port) {
+  script = "bend main 1 12.5\r\n \t\r\n  bend main 1 2\n" + "alarms".pad_end(300)
+  for size in 0..=script.size {
+    check(pipe(port, "bend main 1 0\n") == "ok\n", "starting over")
+    (whole, unfinished) = "\n{script[..size]}".cut_last('\n')
+    bends = whole.count("bend")
+    rest = unfinished else panic("it starts with a newline")
+    refusal = if rest.size > 256 {
+      "err line-too-long\n"
+    } else if rest.is_blank() {
+      ""
+    } else {
+      "err incomplete-line\n"
+    }
+
+    check(pipe(port, script[..size]) == "ok\n".repeat(bends) + refusal, "replies to {size} bytes")
+    bend = ["0.00", "12.50", "2.00"][bends]
+    check(pipe(port, "latest\n").ends_with(" bend={bend}\n"), "the bend after {size} bytes")
+  }
+}
+
 fn fill_every_color(edit client: Connection) {
   for color in 1..=48 { order(edit client, "add c{color} {color} 100g") }
   for listing in ["channels", "receivers main"] {
@@ -160,5 +183,6 @@ fn main() {
 
   with_server(exec.any_program(program, ["--listen", address, "--wait", "10s"]), () => {
     forget_the_last_newline(port)
+    cut_a_script_short(port)
   })
 }
