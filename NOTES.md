@@ -14,6 +14,7 @@ None.
 8. The report neither hides nor invents harm. Every moment that a listed channel spends lost or degraded during the count is counted once, and no other. Within a count, nothing lowers a total, and a finished report stays as it is.
 9. After an accepted `undo`, every span, amplifier and channel is set exactly as it was before the undone command. A refused `undo` changes nothing.
 10. `latest` names exactly the change that `undo` would take back, even where `undo` would be refused. An accepted `undo` names the one that it did take back, and looking changes nothing.
+11. An unfinished line is never carried out, and a caller who's still listening is told so, unless it's blank.
 
 ## Other rules
 - Each channel has its own required margin, which applies on both routes. A new channel has to have its own margin too.
@@ -37,3 +38,4 @@ None.
 - Margins are rounded down to 0.01 dB before they're shown or judged.
 - A name is 1 to 32 letters, digits, `-` or `_`, and is kept in lower case.
 - A blank line gets no reply. A connection closes after an hour of silence, or a minute of silence partway through a line.
+- An unfinished line also gets `incomplete-line` when the server shuts down, or when a full server gives its caller's place to another. There, `server-full` follows.

@@ -63,7 +63,9 @@ A command is one line, in either case. The reply is `ok`, or `ok N` followed by 
 | `spans ROUTE`, `amps ROUTE`, `receivers ROUTE` | The fibers, the amplifiers, and each channel's power and signal-to-noise ratio at the far end |
 | `help` | Lists the commands |
 
-The reasons are `usage`, `no-such-span`, `no-such-amp`, `no-such-channel`, `name-taken`, `color-taken`, `too-little-margin`, `nothing-to-undo`, `window-open`, `route-in-use`, `spare-has-fault` and `no-window`. After `unknown-command`, `line-too-long` (over 256 bytes) or `server-full`, the connection closes.
+The reasons are `usage`, `no-such-span`, `no-such-amp`, `no-such-channel`, `name-taken`, `color-taken`, `too-little-margin`, `nothing-to-undo`, `window-open`, `route-in-use`, `spare-has-fault` and `no-window`. After `unknown-command`, `line-too-long` (over 256 bytes), `incomplete-line` or `server-full`, the connection closes.
+
+Every line needs its newline, even a script's last. One without it may have been cut short, so it isn't carried out. It gets `err incomplete-line`, after the earlier replies, once you close the sending side or stay silent for a minute. An unfinished line that's blank gets no reply, and one that's too long gets `line-too-long`.
 
 ## Undoing a slip
 `undo` sets every span, amplifier and channel as it was before the latest change, whichever caller made it. A dropped channel comes back with all of its figures, in its old place. A change that was accepted but did nothing, such as a second cut of one span, is still the latest.

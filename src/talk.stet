@@ -21,7 +21,11 @@ pub const options: listener.Options = listener.Options {
 pub fn handle_connection(edit connection: listener.Connection) {
   loop {
     connection.mark_idle()  // A shutdown doesn't wait for a connection that is between requests.
-    line = connection.read_line(max_line_size)
+    line = connection.read_line(max_line_size) catch reason {
+      if reason is :closed | :idle | :draining | :full { refuse_unfinished_line(edit connection) }
+      fail reason
+    }
+
     if line.trim().is_empty() { continue }
 
     request = protocol.parse(line) catch e {
@@ -37,6 +41,20 @@ pub fn handle_connection(edit connection: listener.Connection) {
     reply = shared_state.change(Shared, (state, _) => answer(edit state, request))
     connection.send("{reply}\n")
   }
+}
+
+// No more input will be read. What's left of a line isn't carried out, since it may be cut short.
+fn refuse_unfinished_line(edit connection: listener.Connection) {
+  line = connection.buffered()
+  if line.has('\n') { return }  // A shutdown can leave whole lines unread.
+
+  // `read_line` allows a byte too many, in case it's the CR of a CR LF.
+  if (line.strip_suffix("\r") else line).size > max_line_size { fail listener.EndReason.too_long }
+  if line.trim().is_empty() { return }
+
+  connection.send("err incomplete-line\n")
+  connection.mark_idle()  // Otherwise the listener would reset the connection.
+  connection.flush()
 }
 
 // Brings the link up to the present, and then carries out the request.
