@@ -1,5 +1,5 @@
 // Whole maintenance jobs, and what each one cost.
-import ./helpers { backup, cards, new_state }
+import ./helpers { TestState, backup, cards, new_state }
 
 test "a clean job costs nothing, and its finished report stays as it is" {
   var state = new_state()
@@ -197,4 +197,39 @@ test "asking more often doesn't change the times" {
     "route=main state=finished length=0.001 switches=2",
     "channel=cards lost=0.001 degraded=0.000 worst=none",
   ]
+}
+
+// A window on the main route, whose count has no room for another name.
+fn state_with_full_report() -> TestState {
+  var state = new_state()
+  state.order(["begin main"])
+  for number in 1..=1000 { state.order(["add n{number} 1 100g", "drop n{number}"]) }
+  state
+}
+
+test "a report that has left out a name says so, until the next window" {
+  var state = state_with_full_report()
+  state.order(["add n1 1 100g"])
+  expect state.ask("add x 1 100g") == ["err color-taken channel=n1"]
+  expect state.ask("report")[..2] == ["ok 1001", "route=main state=open length=0.000 switches=1"]
+
+  state.order([cards])
+  expect state.ask("report")[..2]
+    == ["ok 1001", "route=main state=open length=0.000 switches=1 incomplete=yes"]
+
+  state.order(["drop cards", "end"])
+  state.wait(10s)
+  expect state.ask("report")[1]
+    == "route=main state=finished length=10.000 switches=2 incomplete=yes"
+
+  state.order(["begin spare"])
+  expect state.ask("report")[..2] == ["ok 2", "route=spare state=open length=0.000 switches=0"]
+}
+
+test "a name that comes after the count doesn't make its report incomplete" {
+  var state = state_with_full_report()
+  state.order(["end"])
+  state.wait(10s)
+  state.order([cards])
+  expect state.ask("report")[1] == "route=main state=finished length=10.000 switches=2"
 }

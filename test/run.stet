@@ -150,6 +150,7 @@ fn overflow_the_report(edit client: Connection) {
   report = ask(edit client, "report")
   check(report[0] == "ok 1001", "a full report")
   check(report[1].starts_with("route=main state=finished"), "the return finishes the count")
+  check(report[1].ends_with(" incomplete=yes"), "the report says that it left out a name")
   check(report[1001].starts_with("channel={1000.zero_pad(32)} "), "the last name with a line")
   check(report[2..].all(line => line.ends_with(" worst=none")), "every channel was dark")
 }
