@@ -223,8 +223,9 @@ fn Model.report(self) -> List<Text> {
   }
 
   length = shown_seconds(count.history[count.history.size - 1].at - count.history[0].at)
-  ["route={count.side} state={stage} length={length} switches={count.switches}"]
-    + names.map(name => count.line(name))
+  warning = if names.size > 1000 { " incomplete=yes" } else { "" }
+  ["route={count.side} state={stage} length={length} switches={count.switches}{warning}"]
+    + names.first_items(1000).map(name => count.line(name))
 }
 
 fn Model.status(self) -> List<Text> {
@@ -613,6 +614,44 @@ test "the server and the model refuse to bring back the same channels" {
 
   for words in ["ok", "route=main", "route=spare"] {
     expect replies.any(reply => reply.contains(words))
+  }
+}
+
+// Rehearsals are too short to fill a report, so these begin with room for just two more names.
+test "the server and the model agree on which reports are incomplete" {
+  var rng = random.new(1), headings = List<Text>()
+  var first_state = State.new(Link.new(Route.new([80, 70]), Route.new([90, 60]), 1s), start)
+  var first_model = Model {
+    routes: [ModelRoute.new([80, 70]), ModelRoute.new([90, 60])],
+    waiting_period: 1s,
+  }
+
+  expect ask(edit first_state, "begin main") == first_model.begin(:main)
+  for number in 1..=998 {
+    new = Channel { name: "n{number}", color: 1, rate: :gigabits_100 }
+    expect ask(edit first_state, "add {new.name} 1 100g") == first_model.add(new)
+    first_model.settle()
+    expect ask(edit first_state, first_model.drop(0)) == "ok"
+    first_model.settle()
+  }
+
+  for _ in 0..100 {
+    var state = copy first_state, model = copy first_model
+    for _ in 0..rng.below(40) {
+      step = model.take_step(edit rng)
+      model.settle()
+      state.catch_up(start + model.now)
+      expect ask(edit state, step.command) == step.reply
+    }
+
+    report = list(edit state, "report")
+    expect report == model.report()
+    if report.size == 1001 { headings.push(report[0]) }
+  }
+
+  for stage in ["open", "returning", "finished"] {
+    reached = headings.filter(heading => heading.contains("state={stage}"))
+    expect 0 < reached.count(heading => heading.ends_with("incomplete=yes")) < reached.size
   }
 }
 

@@ -21,6 +21,7 @@ pub type Count {
   pub readonly stage: Stage = :open,
   pub readonly length: Duration = 0s,
   pub readonly switches: Int = 0,
+  pub readonly is_incomplete: Bool = false,  // It has had to leave out a name.
 
   // In the order of adding. Every command copies the state, and Frozen keeps this out of the copy.
   pub readonly costs: Frozen<Costs> = Frozen.of(Map()),
@@ -56,6 +57,7 @@ pub fn Count.pass_time(edit self, link: Link, elapsed: Duration) {
   require elapsed >= 0s
 
   claim @stage == old @stage and @switches == old @switches
+  claim @is_incomplete == old @is_incomplete
   claim if @stage is :finished { identical(self, old self) }
   claim if link.traffic_margins() returns _ {
     @stage is :finished or @is_after(elapsed, link, old self)
@@ -162,16 +164,21 @@ pub spec fn Count.is_after(self, time: Duration, link: Link, before: Count) -> B
 }
 
 // A new window starts a count from nothing. No other change alters a total or a finished count, and
-// a count finishes exactly when its window has ended and traffic is on the main route.
+// a count finishes exactly when its window has ended and traffic is on the main route. It's
+// incomplete from the first change that leaves a channel without a line.
 pub spec fn follows_change(now: Count?, then: Count?, before: Protection, link: Link) -> Bool {
   after = link.protection
   switches = if after.active != before.active { 1 } else { 0 }
   if before.window is none and after.window is some(side) {
-    now is some(count) and count.is_after(0s, link, Count { side }) and count.switches == switches
+    now is some(count)
+      and count.is_after(0s, link, Count { side })
+      and count.switches == switches
+      and count.is_incomplete == leaves_out(count.costs.value, link)
   } else if then is some(earlier) and earlier.stage is not :finished {
     now is some(count)
       and count.is_after(0s, link, earlier)
       and count.switches == earlier.switches + switches
+      and count.is_incomplete == (earlier.is_incomplete or leaves_out(count.costs.value, link))
       and (count.stage is :finished) == (after.window is none and after.active is :main)
   } else {
     identical(now, then)
@@ -179,11 +186,17 @@ pub spec fn follows_change(now: Count?, then: Count?, before: Protection, link: 
 }
 
 // It's open just while its window is, and can't be returning once traffic is on the main route.
-// Until it finishes, every channel has a line unless a thousand names already do.
+// Until it finishes, every channel has a line unless a thousand names already do, and then it
+// says that it's incomplete.
 pub spec fn Count.is_in_step(self, link: Link) -> Bool {
   link.protection.window == (if @stage is :open { some(@side) } else { none })
     and (@stage is not :returning or link.protection.active is :spare)
     and (@stage is :finished or has_lines(@costs.value, link))
+    and (@stage is :finished or @is_incomplete or not leaves_out(@costs.value, link))
+}
+
+spec fn leaves_out(costs: Costs, link: Link) -> Bool {
+  any channel in link.channels { not costs.has(channel.name) }
 }
 
 spec fn has_lines(costs: Costs, link: Link) -> Bool {

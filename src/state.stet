@@ -69,6 +69,7 @@ pub fn State.catch_up(edit self, now: MonotonicTime) {
         and latest.is_after(if is_due { before.wait_left } else { elapsed }, old @link, earlier)
         and latest.stage == (if is_due { :finished } else { earlier.stage })
         and latest.switches == earlier.switches + (if is_due { 1 } else { 0 })
+        and latest.is_incomplete == earlier.is_incomplete
     }
   }
 
