@@ -15,6 +15,7 @@ None.
 9. After an accepted `undo`, every span, amplifier and channel is set exactly as it was before the undone command. A refused `undo` changes nothing.
 10. `latest` names exactly the change that `undo` would take back, even where `undo` would be refused. An accepted `undo` names the one that it did take back, and looking changes nothing.
 11. An unfinished line is never carried out, and a caller who's still listening is told so, unless it's blank.
+12. A report says that it's incomplete exactly when it has left out a channel.
 
 ## Other rules
 - Each channel has its own required margin, which applies on both routes. A new channel has to have its own margin too.

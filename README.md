@@ -105,7 +105,7 @@ A count starts once `begin` has moved any traffic. It's `open` until `end`, `ret
 
 Each channel is judged on whichever route carries the traffic. `lost` is its time with no light or a margin below 0, and `degraded` is the rest of its time below its required margin. `worst` is its lowest margin, or `none` if it ever had no light. Times are summed exactly, and shown in seconds, rounded up to a millisecond.
 
-The lines are in the order of adding. A dropped channel keeps its line, which goes on if its name is added again. Only a count's first 1,000 names get a line.
+The lines are in the order of adding. A dropped channel keeps its line, which goes on if its name is added again. Only a count's first 1,000 names get a line. Once it has had to leave out a name, the report's first line ends with ` incomplete=yes`, until the next accepted `begin`.
 
 ## The model
     transmitters > amp 1 > span 1 > amp 2 > … > span N > amp N+1 > receivers

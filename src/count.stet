@@ -46,7 +46,8 @@ fn Count.observe(edit self, link: Link, has_switched: Bool) {
   if @stage is :finished { return }
 
   if has_switched { @switches += 1 }
-  @costs.edit_value(costs => note_margins(edit costs, link))
+  had_room = @costs.edit_value(costs => note_margins(edit costs, link))
+  if not had_room { @is_incomplete = true }
   if link.protection.window is none {
     @stage = if link.protection.active is :main { :finished } else { :returning }
   }
@@ -74,18 +75,25 @@ pub fn Count.pass_time(edit self, link: Link, elapsed: Duration) {
   }
 }
 
-fn note_margins(edit costs: Costs, link: Link) {
+// Returns false if there was no room for some channel's line.
+fn note_margins(edit costs: Costs, link: Link) -> Bool {
   claim has_lines(costs, link)
+  claim result == not leaves_out(costs, link)
   claim have_gained(costs, old costs, link, 0s)
 
   margins = link.traffic_margins()
+  var had_room = true
   for index, channel in link.channels {
     if edit costs.get(channel.name) is some(cost) {
       cost.worst = lower(cost.worst, margins[index])
     } else if costs.size < max_names {
       costs[channel.name] = Cost { worst: margins[index] }
+    } else {
+      had_room = false
     }
   }
+
+  had_room
 }
 
 fn add_harm(edit costs: Costs, link: Link, elapsed: Duration) {

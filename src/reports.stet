@@ -46,9 +46,10 @@ pub fn log_line(entry: LogEntry) -> Text {
 pub fn latest(link: Link) -> List<Text> { [describe_change(link.latest?.change else return [])] }
 
 pub fn report(count: Count) -> List<Text> {
+  warning = if count.is_incomplete { " incomplete=yes" } else { "" }
   var lines: List<Text> = [
     "route={count.side} state={count.stage} length={seconds(count.length)}"
-      + " switches={count.switches}",
+      + " switches={count.switches}{warning}",
   ]
   for name, cost in count.costs.value {
     lines.push(
