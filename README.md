@@ -125,7 +125,8 @@ The figures are typical ones, and aren't calibrated to any real equipment.
 The rules below are proved of the link inside the server. These parts are only tested:
 - The power and noise figures, and the rule that channels together never get more than an amplifier has. The proofs take the computed margins as given.
 - Reading a command, handing it to the link, and wording the reply. So "accepted" and "refused" below are the link's decisions, and it's only tested that a caller gets them.
-- What `status`, `report` and the other listings show, and when a connection closes.
+- What `status`, `report` and the other listings show, apart from ` incomplete=yes`.
+- When a connection closes, and the reply to an unfinished line. That such a line is never carried out is proved.
 
 The proofs don't rule out a panic, which would end one connection and leave the link as it was. That the clock never goes back is checked on every command.
 
@@ -138,6 +139,8 @@ The proofs don't rule out a panic, which would end one connection and leave the 
 
 **Undo**
 - An accepted `undo` sets every span, amplifier and channel exactly as it was before the latest accepted change, with the channels in their order.
+- The link remembers that change as it was accepted, and a drop with all of the channel's figures. It's the only difference between the link and what `undo` would put back.
+- `latest` and an accepted `undo` give the same reply, and `latest` changes nothing. That the reply's line words the remembered change rightly is only tested.
 - There's nothing to undo on a new link, or after an accepted `undo`, `begin` or `end`. Time, refusals and commands that only show something don't affect what there is to undo.
 - `undo` is refused exactly when there's nothing to undo, or when a returning channel would take another from having its margin to not having it, with any cuts spliced. This doesn't protect a channel that's already below its margin, which `undo` can leave lost.
 - A refusal changes nothing. Which reason and channel it gives is only tested.
@@ -173,6 +176,7 @@ The proofs don't rule out a panic, which would end one connection and leave the 
 
 **The report**
 - Each window starts a count from nothing. Until it finishes, every channel has a line, unless 1,000 names already do.
+- The report's first line ends with ` incomplete=yes` exactly when some channel has gone without a line during the count.
 - A line gains exactly the time that its channel spends lost or degraded on the route that carries the traffic. No line is removed, and no total is lowered.
 - The count's length and its number of switches are exact, and no channel's harm adds up to more than that length.
 - The count finishes at the moment when the window has ended and traffic is on the main route, and then stays as it is.
@@ -180,8 +184,8 @@ The proofs don't rule out a panic, which would end one connection and leave the 
 
 ### The tests
 - src/optics.tests compares the figures with budgets worked by hand.
-- src/commands.tests runs random rehearsals against a separate model. After every step it compares the reply, and all of `status`, `alarms`, `events`, `report`, `channels`, `amps` and `receivers`. It also compares the figures over the whole range of every setting.
+- src/commands.tests runs random rehearsals against a separate model. After every step it compares the reply, and all of `latest`, `status`, `alarms`, `events`, `report`, `channels`, `amps` and `receivers`. It also compares the figures over the whole range of every setting, and reports that are close to their limit.
 - src/windows.tests runs whole maintenance jobs, and checks their reports to the millisecond.
 - src/undo.tests takes back slips, and checks what that does to the wait, the log and the report.
 - src/main.tests runs the server on a simulated network and clock, with clients that act at once, fall silent or leave.
-- test/run.stet runs the built server at its largest sizes.
+- test/run.stet runs the built server at its largest sizes, and sends it a script that's cut short at each byte.

@@ -48,6 +48,21 @@ pub fn run(edit state: State, request: Request) -> Text {
     else => identical(state.link, old state.link)
   }
 
+  // The latest change is the command as it was accepted, even one that changed nothing.
+  claim if result == "ok" {
+    match (request, state.link.latest?.change) {
+      (:add(channel), change) => change == :add(channel)
+      (:drop(name), change) => change is some(:drop(channel)) and channel.name == name
+      (:work(side, work), change) => change == :work(side, work)
+      else => true
+    }
+  }
+
+  // `latest` names it, and so does the `undo` that takes it back.
+  claim if request is :latest or (request is :undo and result.starts_with("ok")) {
+    result == listing(reports.latest(old state.link))
+  }
+
   match request {
     :add(channel) => {
       state.change_link(link => link.add(channel)) catch refusal {

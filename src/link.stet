@@ -85,6 +85,24 @@ pub type Link {
       and (earlier.channels == @channels or (earlier.main == @main and earlier.spare == @spare))
   }
 
+  // The latest change is all that lies between what `undo` would put back and the link as it is.
+  claim if @latest is some(latest) { latest.value.leads_to(@main, @spare, @channels) }
+
+// Making the change to the earlier settings gives exactly these.
+spec fn Latest.leads_to(self, main: Route, spare: Route, channels: [Channel]) -> Bool {
+  has_same_routes = main == @earlier.main and spare == @earlier.spare
+  match @change {
+    :add(added) => has_same_routes and channels == @earlier.channels + [added]
+    :drop(dropped) => has_same_routes
+      and @earlier.channels.has(dropped)
+      and channels == @earlier.channels.filter(channel => channel.name != dropped.name)
+    :work(side, work) => channels == @earlier.channels and match side {
+      :main => main.is_after(work, @earlier.main) and spare == @earlier.spare
+      :spare => spare.is_after(work, @earlier.spare) and main == @earlier.main
+    }
+  }
+}
+
 // No two channels have the same name or the same color.
 spec fn are_distinct(channels: [Channel]) -> Bool {
   every i in 0..channels.size {

@@ -46,6 +46,8 @@ pub fn log_line(entry: LogEntry) -> Text {
 pub fn latest(link: Link) -> List<Text> { [describe_change(link.latest?.change else return [])] }
 
 pub fn report(count: Count) -> List<Text> {
+  claim result[0].ends_with(" incomplete=yes") == count.is_incomplete
+
   warning = if count.is_incomplete { " incomplete=yes" } else { "" }
   var lines: List<Text> = [
     "route={count.side} state={count.stage} length={seconds(count.length)}"

@@ -19,6 +19,11 @@ pub const options: listener.Options = listener.Options {
 }
 
 pub fn handle_connection(edit connection: listener.Connection) {
+  // Only a line that was read up to its newline is carried out.
+  claim before answer(_, request) {
+    last listener.Connection.read_line returned line and last protocol.parse(line) returned request
+  }
+
   loop {
     connection.mark_idle()  // A shutdown doesn't wait for a connection that is between requests.
     line = connection.read_line(max_line_size) catch reason {
