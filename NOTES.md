@@ -30,6 +30,7 @@ None.
 - A splice leaves the span's bend, adds no loss, and restarts its amplifier at once. A gain that's set while an amplifier is shut down applies from then.
 - Cutting a span that's cut, or splicing one that's whole, is accepted and changes nothing.
 - All traffic moves together, and routes are compared by counts, even where that gives up one channel to save two.
+- Dropping the last channel moves traffic from a cut main route to a whole spare, however that's bent. Undoing the drop doesn't move it back.
 - A failed spare doesn't shorten the wait. Traffic stays on it even while the main route is only degraded and could carry it, however long that lasts.
 - A fault on the spare doesn't restart the wait, and nor does a change to the main route that causes no fault. Changing the machine's date doesn't affect it.
 - A window doesn't stop a channel from being added, and it's still judged on both routes.

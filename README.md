@@ -65,6 +65,8 @@ A command is one line, in either case. The reply is `ok`, or `ok N` followed by 
 
 The reasons are `usage`, `no-such-span`, `no-such-amp`, `no-such-channel`, `name-taken`, `color-taken`, `too-little-margin`, `nothing-to-undo`, `window-open`, `route-in-use`, `spare-has-fault` and `no-window`. After `unknown-command`, `line-too-long` (over 256 bytes), `incomplete-line` or `server-full`, the connection closes.
 
+**A script goes on after a refusal,** unless it's one of those four. So if `begin main` is refused, a `cut main 2` that was sent with it still cuts the route that carries the traffic. Wait for each reply where the next command depends on it.
+
 Every line needs its newline, even a script's last. One without it may have been cut short, so it isn't carried out. It gets `err incomplete-line`, after the earlier replies, once you close the sending side or stay silent for a minute. An unfinished line that's blank gets no reply, and one that's too long gets `line-too-long`.
 
 ## Undoing a slip
@@ -112,7 +114,7 @@ The lines are in the order of adding. A dropped channel keeps its line, which go
 
 The figures are typical ones, and aren't calibrated to any real equipment.
 - The colors are 100 GHz apart, from 191.4 THz. They lose 10 dB before the first amplifier.
-- A span loses 1 dB, plus its bend, plus 0.2 dB/km at color 24 and 0.0001 dB/km more for each color higher. It adds distortion of 0.00002 P³ to a channel that enters with P mW, so too much gain hurts too.
+- A span loses 1 dB, plus its bend, plus 0.2 dB/km at color 24 and 0.0001 dB/km more for each color higher. It adds distortion of 0.00002 P³ to a channel that enters with P mW, so too much gain hurts too. Distortion isn't taken from the signal, so it can make a span seem to lose up to 0.21 dB less than it does.
 - An amplifier starts with the gain that makes up for the loss before it. Its noise figure is 5.5 dB. It has 17 dBm for all channels together, and when that runs out they all get less gain.
 - A receiver adds -45 dBm of noise. Noise is measured in 12.5 GHz.
 - A channel's **margin** is its signal-to-noise ratio less 12, 18 or 24 dB, by its rate. Below 0 it's **lost**.

@@ -1,4 +1,5 @@
 # Reviews
+The owner has settled questions 1 to 10 below. The server now says more for 1, 5, 6 and 7, and the rest stand as they were. README.md and NOTES.md have the rules.
 
 ## 2027-01-07, of 4a08476
 No bug found.
