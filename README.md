@@ -127,7 +127,7 @@ The figures are typical ones, and aren't calibrated to any real equipment.
 The rules below are proved of the link inside the server. These parts are only tested:
 - The power and noise figures, and the rule that channels together never get more than an amplifier has. The proofs take the computed margins as given.
 - Reading a command, handing it to the link, and wording the reply. So "accepted" and "refused" below are the link's decisions, and it's only tested that a caller gets them.
-- What `status`, `report` and the other listings show, apart from ` incomplete=yes`.
+- What `status`, `report` and the other listings show.
 - When a connection closes, and the reply to an unfinished line. That such a line is never carried out is proved.
 
 The proofs don't rule out a panic, which would end one connection and leave the link as it was. That the clock never goes back is checked on every command.
@@ -178,7 +178,7 @@ The proofs don't rule out a panic, which would end one connection and leave the 
 
 **The report**
 - Each window starts a count from nothing. Until it finishes, every channel has a line, unless 1,000 names already do.
-- The report's first line ends with ` incomplete=yes` exactly when some channel has gone without a line during the count.
+- A count is marked incomplete exactly when some channel has gone without a line during it. That the mark reaches the caller is only tested.
 - A line gains exactly the time that its channel spends lost or degraded on the route that carries the traffic. No line is removed, and no total is lowered.
 - The count's length and its number of switches are exact, and no channel's harm adds up to more than that length.
 - The count finishes at the moment when the window has ended and traffic is on the main route, and then stays as it is.

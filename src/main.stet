@@ -14,6 +14,7 @@ import ./talk
 claim never uses state.State.change_link except [commands.run, state.State.catch_up]
 claim never uses commands.run except [talk.answer]
 claim never uses state.State.catch_up except [talk.answer]
+claim never uses talk.answer except [talk.handle_connection]
 
 // The log is only handed the events that `record` has numbered.
 claim never uses state.store except [state.State.record]
