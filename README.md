@@ -69,6 +69,9 @@ The reasons are `usage`, `no-such-span`, `no-such-amp`, `no-such-channel`, `name
 
 Every line needs its newline, even a script's last. One without it may have been cut short, so it isn't carried out. It gets `err incomplete-line`, after the earlier replies, once you close the sending side or stay silent for a minute. An unfinished line that's blank gets no reply, and one that's too long gets `line-too-long`.
 
+## Adding a channel
+`add` is refused with `too-little-margin` unless every channel, the new one included, would have its own required margin on both routes. So it's refused while another channel is short, even if the new one isn't the cause: the team adds no load to a route that's already failing a channel. A cut route is judged as it will be once it's spliced, with its bends and gains as they are.
+
 ## Undoing a slip
 `undo` sets every span, amplifier and channel as it was before the latest change, whichever caller made it. A dropped channel comes back with all of its figures, in its old place. A change that was accepted but did nothing, such as a second cut of one span, is still the latest.
 
@@ -82,6 +85,8 @@ An accepted `undo` answers `ok 1` and a line for the change that it took back. `
 `undo` goes back one step only. It answers `err nothing-to-undo` on a fresh server, and after an accepted `undo`, `begin` or `end`, until the next change. Refused commands, those that only show something, and time make no difference to it.
 
 **A drop can't always be undone.** If the returning channel would push another below its margin, on either route with any cuts spliced, `undo` is refused with `too-little-margin`, worded as for `add`. That takes a link where the other channel was already short before the drop, and the drop cured it. `latest` still shows the drop, with all that you need to add the channel again. Ask before you make room for it, since that change becomes the latest.
+
+**`undo` can lose a channel that's short already.** Unlike `add`, it's accepted if another channel is already below its margin, or if the returning one would be.
 
 Alarms and traffic follow as they do after any other change, so traffic that a slip moved still waits in full. The log and the report keep what they have, and the log gains only what `undo` causes.
 
