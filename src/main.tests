@@ -106,6 +106,17 @@ test "the amplifier that feeds a cut stays shut down until it's spliced" with sc
   })
 }
 
+// The span between these amplifiers loses 17.00 dB.
+test "distortion isn't taken from the signal" with scenarios {
+  with_server(["--wait", "10s"], () => {
+    expect ask("add cards 24 400g\ngain main 1 25") == ["ok", "ok"]
+    expect ask("amps main")[1..3] == [
+      "amp=1 set=25.00 state=on gain=25.00 in=-8.00 out=17.00",
+      "amp=2 set=17.00 state=on gain=16.79 in=0.21 out=17.00",
+    ]
+  })
+}
+
 test "a cut moves traffic, which returns five minutes after the splice" with scenarios {
   with_server([], () => {
     expect ask("add cards 24 400g\ncut main 3\ncut main 2") == ["ok", "ok", "ok"]
@@ -454,6 +465,25 @@ test "a mistake in a command leaves the connection open" with scenarios {
       == ["err usage cut main|spare SPAN", "err no-such-span", "ok"]
     expect ask("help").has("spans main|spare")
     expect ask(" \t \nalarms") == ["ok 1", "route=spare alarm=fiber-cut span=5"]
+  })
+}
+
+test "a script goes on after a refusal" with scenarios {
+  with_server(["--wait", "10s"], () => {
+    expect ask("add cards 24 400g\nbend spare 1 40\nbegin main\ncut main 2")
+      == ["ok", "ok", "err spare-has-fault", "ok"]
+    expect ask("status")[..2] == ["ok 3", "active=main traffic=lost returns-in=none"]
+    expect ask("report") == ["ok 0"]
+  })
+}
+
+test "a usage reply gives the ranges" with scenarios {
+  with_server(["--wait", "10s"], () => {
+    expect ask("add")
+      == ["err usage add NAME COLOR(1..48) 100g|200g|400g [MARGIN(0..30) [POWER(-20..20)]]"]
+    expect ask("bend main 1 41") == ["err usage bend main|spare SPAN LOSS(0..40)"]
+    expect ask("gain main 1 36") == ["err usage gain main|spare AMP GAIN(0..35)"]
+    expect ask("events -1") == ["err usage events [AFTER]"]
   })
 }
 

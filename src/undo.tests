@@ -87,6 +87,14 @@ test "a span is cut as it was, even if the latest cut did nothing" {
   expect state.events() == ["raised {alarm}", "cleared {alarm}", "raised {alarm}"]
 }
 
+test "undoing a splice that did nothing cuts nothing" {
+  var state = new_state()
+  state.order([cards, "bend main 2 1", "splice main 2"])
+  state.undo("splice route=main span=2")
+  expect state.ask("spans main")[2] == "span=2 km=70 loss=15.00 bend=1.00 fiber=whole"
+  expect state.ask("events") == ["ok 0"]
+}
+
 test "undo works inside a window, and reaches back past neither end of it" {
   var state = new_state()
   state.order([cards, "begin spare"])
@@ -106,6 +114,19 @@ test "traffic that a slip moved still waits in full" {
   state.undo("cut route=main span=1")
   expect state.shows() == "active=spare traffic=good returns-in=10.000"
   state.wait(10s)
+  expect state.shows() == "active=main traffic=good returns-in=none"
+}
+
+test "undoing the drop of the last channel doesn't move traffic back" {
+  var state = new_state()
+  state.order([cards, "bend spare 1 40", "cut main 1", "drop cards"])
+  state.undo("drop channel=cards color=24 rate=400g required=3.00 power=2.00")
+  expect state.shows() == "active=spare traffic=lost returns-in=none"
+  state.order(["splice main 1"])
+  expect state.shows() == "active=spare traffic=lost returns-in=10.000"
+  state.wait(10s - 1us)
+  expect state.shows() == "active=spare traffic=lost returns-in=0.001"
+  state.wait(1us)
   expect state.shows() == "active=main traffic=good returns-in=none"
 }
 
@@ -187,4 +208,14 @@ test "a channel comes back unless it's what takes another's margin" {
   state.order(["drop {name}"])
   state.undo("drop channel={name} {figures}")
   expect state.ask("channels") == before
+}
+
+test "undo may lose a channel that was short already" {
+  var state = crowded_state()
+  state.order(["begin main", "bend spare 1 4", "drop video"])
+  expect state.ask("channels")[1].ends_with(" main=6.36 spare=0.52")
+  expect state.shows() == "active=spare traffic=degraded returns-in=none"
+  state.undo("drop channel=video color=27 rate=100g required=0.00 power=13.00")
+  expect state.ask("channels")[1].ends_with(" main=5.96 spare=-0.31")
+  expect state.shows() == "active=spare traffic=lost returns-in=none"
 }

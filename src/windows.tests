@@ -148,6 +148,19 @@ test "channels come and go during a count" {
   ]
 }
 
+test "a name that's added again is last in channels, and keeps its place in the report" {
+  var state = new_state()
+  state.order([cards, "begin main", backup, "drop cards", cards])
+  expect state.ask("channels")[1..].map(line => "{line.cut(' ').0}")
+    == ["channel=backup", "channel=cards"]
+  expect state.ask("report") == [
+    "ok 3",
+    "route=main state=open length=0.000 switches=1",
+    "channel=cards lost=0.000 degraded=0.000 worst=3.84",
+    "channel=backup lost=0.000 degraded=0.000 worst=16.21",
+  ]
+}
+
 test "a new channel is still judged on a route that has a window" {
   var state = new_state()
   state.order([cards, "begin spare", "bend spare 1 3"])
