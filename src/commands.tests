@@ -3,13 +3,12 @@
 // time of the last fault or window. It works out each report afresh from the count's history.
 import random
 import ./channel { Channel, Rate }
+import ./helpers { TestState, field, new_state }
 import ./link { Link }
 import ./optics
 import ./protection { WaitingPeriod }
 import ./route { Route, Side }
 import ./units { Db }
-
-const start = MonotonicTime.distant_past()
 
 data ModelRoute { km: List<Int>, bends: List<F64>, cuts: List<Bool>, gains: List<F64> }
 
@@ -410,11 +409,9 @@ fn Model.take_step(edit self, edit rng: random.Rng) -> Step {
 
 fn rate_label(channel: Channel) -> Str { ["100g", "200g", "400g"][Int(channel.rate)] }
 
-fn ask(edit state: State, command: Str) -> Text { run(edit state, protocol.parse(command)) }
-
 // The lines of a listing, after the one that counts them.
-fn list(edit state: State, command: Str) -> List<Text> {
-  lines = ask(edit state, command).lines().map(line => "{line}")
+fn TestState.listing(edit self, command: Str) -> List<Text> {
+  lines = @ask(command)
   expect lines[0] == "ok {lines.size - 1}"
   lines[1..]
 }
@@ -446,8 +443,7 @@ fn compare_link(link: Link, model: Model) {
 
 // Returns a line's `key=figure`, whose figure has to be `exact` to the nearest hundredth.
 fn figure_near(line: Str, key: Str, exact: F64) -> Text {
-  word = line.words().filter_map(each => each.strip_prefix("{key}=")).join("")
-  figure = Db.read(word) else panic("the line has that figure")
+  figure = Db.read(field(line, key)) else panic("the line has that figure")
   expect is_nearest(figure, exact)
   "{key}={figure}"
 }
@@ -499,8 +495,7 @@ fn Model.channel_line(self, index: Size) -> Text {
 // Returns every reply to a step, every status, every report and every event.
 fn rehearse(seed: u64, waiting_period: WaitingPeriod) -> List<Text> {
   var rng = random.new(seed), transcript = List<Text>()
-  var state =
-    State.new(Link.new(Route.new([80, 70]), Route.new([90, 60, 95]), waiting_period), start)
+  var state = new_state(waiting_period, [80, 70], [90, 60, 95])
   var model = Model {
     routes: [ModelRoute.new([80, 70]), ModelRoute.new([90, 60, 95])],
     waiting_period,
@@ -510,27 +505,27 @@ fn rehearse(seed: u64, waiting_period: WaitingPeriod) -> List<Text> {
     seen = model.events.size
     step = model.take_step(edit rng)
     model.settle()
-    state.catch_up(start + model.now)
-    expect ask(edit state, step.command) == step.reply
-    expect ask(edit state, "latest") == model.latest()
-    compare_link(state.link, model)
+    state.wait_until(model.now)
+    expect state.ask(step.command).join("\n") == step.reply
+    expect state.ask("latest").join("\n") == model.latest()
+    compare_link(state.inner.link, model)
 
-    expect list(edit state, "status") == model.status()
-    expect list(edit state, "alarms") == model.alarms.filter_map(alarm => alarm)
-    expect list(edit state, "events {seen}") == model.events[seen..]
-    expect list(edit state, "report") == model.report()
-    expect list(edit state, "channels")
+    expect state.listing("status") == model.status()
+    expect state.listing("alarms") == model.alarms.filter_map(alarm => alarm)
+    expect state.listing("events {seen}") == model.events[seen..]
+    expect state.listing("report") == model.report()
+    expect state.listing("channels")
       == List.filled_by(model.channels.size, i => model.channel_line(i))
     for side in Side.all {
       plain = model.routes[Int(side)]
-      compare_amps(list(edit state, "amps {side}"), plain, model.channels)
-      compare_receivers(list(edit state, "receivers {side}"), plain, model.channels)
+      compare_amps(state.listing("amps {side}"), plain, model.channels)
+      compare_receivers(state.listing("receivers {side}"), plain, model.channels)
     }
 
     transcript += [step.reply, model.status()[0]] + model.report()
   }
 
-  expect list(edit state, "events") == model.events
+  expect state.listing("events") == model.events
   transcript + model.events
 }
 
@@ -584,7 +579,7 @@ test "a few rehearsals reach every refusal, alarm and switch" {
 test "the server and the model refuse to bring back the same channels" {
   var rng = random.new(1), replies = List<Text>()
   for _ in 0..1000 {
-    var state = State.new(Link.new(Route.new([80, 70]), Route.new([90, 60]), 5m), start)
+    var state = new_state(5m, [80, 70], [90, 60])
     var model = Model {
       routes: [ModelRoute.new([80, 70]), ModelRoute.new([90, 60])],
       waiting_period: 5m,
@@ -594,21 +589,21 @@ test "the server and the model refuse to bring back the same channels" {
       rate = Rate.all[rng.below(3)]
       power = channel.LaunchPower(if rate is :gigabits_100 { 12 } else { 2 + rng.below(6) })
       new = Channel { name: "c{color}", color, rate, power }
-      expect ask(edit state, "add {new.name} {color} {rate_label(new)} 3 {new.power}")
+      expect state.ask("add {new.name} {color} {rate_label(new)} 3 {new.power}").join("\n")
         == model.add(new)
     }
 
     for side in Side.all {
       bend = F64(rng.below(10))
       model.routes[Int(side)].bends[0] = bend
-      expect ask(edit state, "bend {side} 1 {bend}") == "ok"
+      expect state.ask("bend {side} 1 {bend}").join("\n") == "ok"
     }
 
-    expect ask(edit state, model.drop(rng.below(model.channels.size))) == "ok"
+    expect state.ask(model.drop(rng.below(model.channels.size))).join("\n") == "ok"
     reply = model.undo()
-    expect ask(edit state, "undo") == reply
-    expect ask(edit state, "latest") == model.latest()
-    expect state.link.channels == model.channels
+    expect state.ask("undo").join("\n") == reply
+    expect state.ask("latest").join("\n") == model.latest()
+    expect state.inner.link.channels == model.channels
     replies.push(reply)
   }
 
@@ -620,18 +615,18 @@ test "the server and the model refuse to bring back the same channels" {
 // Rehearsals are too short to fill a report, so these begin with room for just two more names.
 test "the server and the model agree on which reports are incomplete" {
   var rng = random.new(1), headings = List<Text>()
-  var first_state = State.new(Link.new(Route.new([80, 70]), Route.new([90, 60]), 1s), start)
+  var first_state = new_state(1s, [80, 70], [90, 60])
   var first_model = Model {
     routes: [ModelRoute.new([80, 70]), ModelRoute.new([90, 60])],
     waiting_period: 1s,
   }
 
-  expect ask(edit first_state, "begin main") == first_model.begin(:main)
+  expect first_state.ask("begin main").join("\n") == first_model.begin(:main)
   for number in 1..=998 {
     new = Channel { name: "n{number}", color: 1, rate: :gigabits_100 }
-    expect ask(edit first_state, "add {new.name} 1 100g") == first_model.add(new)
+    expect first_state.ask("add {new.name} 1 100g").join("\n") == first_model.add(new)
     first_model.settle()
-    expect ask(edit first_state, first_model.drop(0)) == "ok"
+    expect first_state.ask(first_model.drop(0)).join("\n") == "ok"
     first_model.settle()
   }
 
@@ -640,11 +635,11 @@ test "the server and the model agree on which reports are incomplete" {
     for _ in 0..rng.below(40) {
       step = model.take_step(edit rng)
       model.settle()
-      state.catch_up(start + model.now)
-      expect ask(edit state, step.command) == step.reply
+      state.wait_until(model.now)
+      expect state.ask(step.command).join("\n") == step.reply
     }
 
-    report = list(edit state, "report")
+    report = state.listing("report")
     expect report == model.report()
     if report.size == 1001 { headings.push(report[0]) }
   }

@@ -1,28 +1,45 @@
-// Runs commands on the default routes. They take no time here, so the times are exact.
+// What the test files share: ways to read a reply, and a state that takes commands with no server.
 import ./commands
 import ./link { Link }
 import ./protection { WaitingPeriod }
 import ./protocol
-import ./route { Route }
+import ./route { Km, Route }
 import ./state { State }
 
 pub const cards = "add cards 24 400g"
 pub const backup = "add backup 1 100g"
 
-// Test files can only share methods of a type of their own.
-pub type TestState { state: State }
-
-pub fn new_state(waiting_period: WaitingPeriod = 10s) -> TestState {
-  link = Link.new(Route.new([80, 70, 85, 75]), Route.new([90, 85, 95, 80, 90]), waiting_period)
-  TestState { state: State.new(link, MonotonicTime.distant_past()) }
+// What follows `key=` in a line.
+pub fn field(line: Str, key: Str) -> Text {
+  line.words().filter_map(word => word.strip_prefix("{key}=")).join("")
 }
 
-pub fn TestState.wait(edit self, time: Duration) {
-  @state.catch_up(@state.started + @state.uptime + time)
+// The events in a reply to `events`, without their numbers and times.
+pub fn events_in(reply: [Text]) -> List<Text> {
+  reply[1..].map(line => "{line.cut_text("event=").1 else panic("it has one")}")
 }
+
+// Commands take no time here, so the times are exact. This wraps State because test files can only
+// share methods of a type of their own.
+pub data TestState { inner: State }
+
+pub fn new_state(
+  waiting_period: WaitingPeriod = 10s,
+  main: [Km] = [80, 70, 85, 75],
+  spare: [Km] = [90, 85, 95, 80, 90],
+) -> TestState {
+  link = Link.new(Route.new(main), Route.new(spare), waiting_period)
+  TestState { inner: State.new(link, MonotonicTime.distant_past()) }
+}
+
+pub fn TestState.wait_until(edit self, uptime: Duration) {
+  @inner.catch_up(@inner.started + uptime)
+}
+
+pub fn TestState.wait(edit self, time: Duration) { @wait_until(@inner.uptime + time) }
 
 pub fn TestState.ask(edit self, command: Str) -> List<Text> {
-  commands.run(edit @state, protocol.parse(command)).lines().map(line => "{line}")
+  commands.run(edit @inner, protocol.parse(command)).split('\n').map(line => "{line}")
 }
 
 pub fn TestState.order(edit self, changes: [Str]) {
@@ -34,8 +51,5 @@ pub fn TestState.undo(edit self, change: Str) {
   for command in ["latest", "undo"] { expect @ask(command) == ["ok 1", "change={change}"] }
 }
 
-pub fn TestState.shows(edit self) -> Text { @ask("status")[1] }
-
-pub fn TestState.events(edit self) -> List<Text> {
-  @ask("events")[1..].map(line => "{line.cut_text("event=").1 else panic("it has one")}")
-}
+// The first line of `status`, which says where the traffic is, how it's doing and when it returns.
+pub fn TestState.traffic_status(edit self) -> Text { @ask("status")[1] }

@@ -3,6 +3,7 @@ import tasks
 import server/scenarios {
   checkpoint, close, move_clock, send_sigterm, wait, write_bytes, write_bytes_until,
 }
+import ./helpers { events_in, field }
 
 fn with_server(flags: [Str], scenario: fn()) {
   scenarios.run(main, settings: ["--listen", "127.0.0.1:8090"] + flags, scenario)
@@ -14,11 +15,6 @@ fn ask_as(client: Str, line: Str) -> List<Text> {
 }
 
 fn ask(line: Str) -> List<Text> { ask_as("operator", line) }
-
-// What follows `key=` in a line.
-fn field(line: Str, key: Str) -> Text {
-  line.words().filter_map(word => word.strip_prefix("{key}=")).join("")
-}
 
 test "every client sees a cut until it's spliced" with scenarios {
   with_server(["--main", "60,70", "--spare", "90"], () => {
@@ -169,7 +165,7 @@ test "traffic stays on a cut main route if the spare carries nothing" with scena
     // It never left, so there's no wait.
     expect ask("splice main 1\nstatus")[..3]
       == ["ok", "ok 3", "active=main traffic=good returns-in=none"]
-    expect events_after(0) == [
+    expect events_in(ask("events")) == [
       "raised route=spare alarm={alarm}",
       "raised route=main alarm=fiber-cut span=1",
       "cleared route=main alarm=fiber-cut span=1",
@@ -189,7 +185,7 @@ test "splicing a spare that still carries nothing doesn't move traffic" with sce
     expect ask("add cards 24 400g\nbend spare 1 40") == ["ok", "ok"]
     expect ask("cut spare 2\ncut main 1\nsplice spare 2") == ["ok", "ok", "ok"]
     expect ask("status")[1] == "active=main traffic=lost returns-in=none"
-    expect events_after(0) == [
+    expect events_in(ask("events")) == [
       "raised route=spare alarm=channels-lost",
       "cleared route=spare alarm=channels-lost",
       "raised route=spare alarm=fiber-cut span=2",
@@ -213,7 +209,8 @@ test "traffic leaves a cut main route as soon as the spare becomes better" with 
   with_server(["--wait", "10s"], () => {
     expect ask("add cards 24 400g\nbend spare 1 40\ncut main 1\n{cure}") == ["ok", "ok", "ok", "ok"]
     expect ask("status")[1] == "active=spare traffic=good returns-in=none"
-    expect events_after(2) == ["cleared route=spare alarm=channels-lost", "switched route=spare"]
+    expect events_in(ask("events 2"))
+      == ["cleared route=spare alarm=channels-lost", "switched route=spare"]
 
     expect ask("splice main 1\nstatus")[2] == "active=spare traffic=good returns-in=10.000"
     expect_return_in_ten_seconds("good")
@@ -241,7 +238,8 @@ test "with no channels, a cut moves traffic to a whole spare, however it's bent"
   with_server(["--wait", "10s"], () => {
     expect ask("bend spare 1 40\ncut main 1") == ["ok", "ok"]
     expect ask("status")[1] == "active=spare traffic=good returns-in=none"
-    expect events_after(0) == ["raised route=main alarm=fiber-cut span=1", "switched route=spare"]
+    expect events_in(ask("events"))
+      == ["raised route=main alarm=fiber-cut span=1", "switched route=spare"]
   })
 }
 
@@ -287,13 +285,9 @@ test "a drop isn't refused for the harm that it does to the other channels" with
     expect ask("add cards 24 400g\nadd s 25 100g 0 12\nadd t 26 100g 0 12") == ["ok", "ok", "ok"]
     expect ask("gain main 1 20\nalarms") == ["ok", "ok 0"]
     expect ask("drop t") == ["ok"]
-    expect events_after(0) == ["raised route=main alarm=channels-lost", "switched route=spare"]
+    expect events_in(ask("events"))
+      == ["raised route=main alarm=channels-lost", "switched route=spare"]
   })
-}
-
-// The events after a number, without their numbers and times.
-fn events_after(number: Int) -> List<Text> {
-  ask("events {number}")[1..].map(line => "{line.cut_text("event=").1 else panic("it has one")}")
 }
 
 test "a cut raises one alarm and one switch, however many channels it darkens" with scenarios {
@@ -303,11 +297,12 @@ test "a cut raises one alarm and one switch, however many channels it darkens" w
 
     expect ask("cut main 2\ncut main 2\ncut main 4") == ["ok", "ok", "ok"]
     expect ask("alarms") == ["ok 1", "route=main alarm=fiber-cut span=2"]
-    expect events_after(0) == ["raised route=main alarm=fiber-cut span=2", "switched route=spare"]
+    expect events_in(ask("events"))
+      == ["raised route=main alarm=fiber-cut span=2", "switched route=spare"]
 
     // The second cut shows once light can reach it.
     expect ask("splice main 2") == ["ok"]
-    expect events_after(2)
+    expect events_in(ask("events 2"))
       == ["cleared route=main alarm=fiber-cut span=2", "raised route=main alarm=fiber-cut span=4"]
   })
 }
@@ -336,7 +331,7 @@ test "a cut replaces the alarm that its route already has" with scenarios {
   with_server([], () => {
     expect ask("add cards 24 400g\n{damage}\ncut spare 2") == ["ok", "ok", "ok"]
     expect ask("alarms") == ["ok 1", "route=spare alarm=fiber-cut span=2"]
-    expect events_after(0) == [
+    expect events_in(ask("events")) == [
       "raised route=spare alarm={alarm}",
       "cleared route=spare alarm={alarm}",
       "raised route=spare alarm=fiber-cut span=2",
@@ -365,7 +360,8 @@ test "clients that make the same cut at once cause one alarm and one switch" wit
   with_server([], () => {
     replies = simulate(only: [], () => tasks.map_index(3, i => ask_as("client-{i}", "cut main 3")))
     expect replies.all(reply => reply == ["ok"])
-    expect events_after(0) == ["raised route=main alarm=fiber-cut span=3", "switched route=spare"]
+    expect events_in(ask("events"))
+      == ["raised route=main alarm=fiber-cut span=3", "switched route=spare"]
   })
 }
 
@@ -378,7 +374,8 @@ test "of clients that begin or end a window at once, only one does" with scenari
     })
 
     expect replies == ["err window-open route=main", "ok", "err no-window", "ok"]
-    expect events_after(0) == ["began route=main", "switched route=spare", "ended route=main"]
+    expect events_in(ask("events"))
+      == ["began route=main", "switched route=spare", "ended route=main"]
   })
 }
 

@@ -1,22 +1,16 @@
-import ./route { Route, Side, Work }
+import ./helpers { TestState, new_state }
 
-const start = MonotonicTime.distant_past()
-
-fn new_state() -> State {
-  State.new(Link.new(Route.new([80, 80]), Route.new([90]), 5m), start)
-}
-
-fn State.work_at(edit self, time: Duration, side: Side, work: Work) {
-  @catch_up(start + time)
-  @change_link(link => link.work_on(side, work))
+fn TestState.order_at(edit self, uptime: Duration, change: Str) {
+  @wait_until(uptime)
+  @order([change])
 }
 
 test "a return that nobody watched is logged when it was due, before the next fault" {
-  var state = new_state()
-  state.work_at(1m, :main, :cut(1))
-  state.work_at(2m, :main, :splice(1))
-  state.work_at(1h, :main, :cut(2))
-  expect state.log_after(0).map(entry => (entry.at, entry.event)) == [
+  var state = new_state(5m)
+  state.order_at(1m, "cut main 1")
+  state.order_at(2m, "splice main 1")
+  state.order_at(1h, "cut main 2")
+  expect state.inner.log_after(0).map(entry => (entry.at, entry.event)) == [
     (1m, Event.raised(:main, :fiber_cut(1))),
     (1m, :switched(:spare)),
     (2m, :cleared(:main, :fiber_cut(1))),
@@ -27,24 +21,21 @@ test "a return that nobody watched is logged when it was due, before the next fa
 }
 
 test "the wait is the same however often the link is looked at" {
-  var state = new_state()
-  state.work_at(1m, :main, :cut(1))
-  state.work_at(10m, :main, :splice(1))
-  for second in 0..each(0, 1, 300) { state.catch_up(start + 10m + second * 1s + 1us) }
+  var state = new_state(5m)
+  state.order_at(1m, "cut main 1")
+  state.order_at(10m, "splice main 1")
+  for second in 0..each(0, 1, 300) { state.wait_until(10m + second * 1s + 1us) }
 
-  state.catch_up(start + 15m - 1us)
-  expect state.link.protection.returns_in() == 1us
-  state.catch_up(start + 15m)
-  expect state.link.protection.active is :main
+  state.wait_until(15m - 1us)
+  expect state.inner.link.protection.returns_in() == 1us
+  state.wait_until(15m)
+  expect state.inner.link.protection.active is :main
 }
 
 test "the log keeps the latest thousand events" {
-  var state = new_state()
-  for _ in 0..501 {
-    state.work_at(0s, :spare, :cut(1))
-    state.work_at(0s, :spare, :splice(1))
-  }
+  var state = new_state(5m)
+  for _ in 0..501 { state.order(["cut spare 1", "splice spare 1"]) }
 
-  expect state.log_after(0).map(entry => entry.number) == List.filled_by(1000, i => i + 3)
-  expect state.log_after(1001).size == 1
+  expect state.inner.log_after(0).map(entry => entry.number) == List.filled_by(1000, i => i + 3)
+  expect state.inner.log_after(1001).size == 1
 }

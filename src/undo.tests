@@ -1,5 +1,5 @@
 // Slips, and taking them back.
-import ./helpers { TestState, backup, cards, new_state }
+import ./helpers { TestState, backup, cards, events_in, new_state }
 
 test "undo goes back one step only" {
   var state = new_state()
@@ -47,7 +47,7 @@ test "a mistyped bend has its earlier figure again" {
   expect state.ask("spans spare")[1] == "span=1 km=90 loss=19.00 bend=0.50 fiber=whole"
   expect state.ask("channels")[1].ends_with(" spare=3.52")
   expect state.ask("alarms") == ["ok 0"]
-  expect state.events()
+  expect events_in(state.ask("events"))
     == ["raised route=spare alarm=channels-lost", "cleared route=spare alarm=channels-lost"]
 }
 
@@ -84,7 +84,7 @@ test "a span is cut as it was, even if the latest cut did nothing" {
   state.undo("splice route=spare span=2")
   expect state.ask("alarms") == ["ok 1", alarm]
   expect state.ask("amps spare")[2] == "amp=2 set=19.00 state=shut-down"
-  expect state.events() == ["raised {alarm}", "cleared {alarm}", "raised {alarm}"]
+  expect events_in(state.ask("events")) == ["raised {alarm}", "cleared {alarm}", "raised {alarm}"]
 }
 
 test "undoing a splice that did nothing cuts nothing" {
@@ -112,22 +112,22 @@ test "traffic that a slip moved still waits in full" {
   state.order([cards, "cut main 1"])
   state.wait(1m)
   state.undo("cut route=main span=1")
-  expect state.shows() == "active=spare traffic=good returns-in=10.000"
+  expect state.traffic_status() == "active=spare traffic=good returns-in=10.000"
   state.wait(10s)
-  expect state.shows() == "active=main traffic=good returns-in=none"
+  expect state.traffic_status() == "active=main traffic=good returns-in=none"
 }
 
 test "undoing the drop of the last channel doesn't move traffic back" {
   var state = new_state()
   state.order([cards, "bend spare 1 40", "cut main 1", "drop cards"])
   state.undo("drop channel=cards color=24 rate=400g required=3.00 power=2.00")
-  expect state.shows() == "active=spare traffic=lost returns-in=none"
+  expect state.traffic_status() == "active=spare traffic=lost returns-in=none"
   state.order(["splice main 1"])
-  expect state.shows() == "active=spare traffic=lost returns-in=10.000"
+  expect state.traffic_status() == "active=spare traffic=lost returns-in=10.000"
   state.wait(10s - 1us)
-  expect state.shows() == "active=spare traffic=lost returns-in=0.001"
+  expect state.traffic_status() == "active=spare traffic=lost returns-in=0.001"
   state.wait(1us)
-  expect state.shows() == "active=main traffic=good returns-in=none"
+  expect state.traffic_status() == "active=main traffic=good returns-in=none"
 }
 
 test "undoing a repair is a new fault, whether or not traffic has returned" {
@@ -135,9 +135,9 @@ test "undoing a repair is a new fault, whether or not traffic has returned" {
   state.order([cards, "cut main 1", "splice main 1"])
   state.wait(each(9s, 11s))
   state.undo("splice route=main span=1")
-  expect state.shows() == "active=spare traffic=good returns-in=none"
+  expect state.traffic_status() == "active=spare traffic=good returns-in=none"
   state.order(["splice main 1"])
-  expect state.shows() == "active=spare traffic=good returns-in=10.000"
+  expect state.traffic_status() == "active=spare traffic=good returns-in=10.000"
 }
 
 test "the report keeps the harm and the lines of what was undone" {
@@ -214,8 +214,8 @@ test "undo may lose a channel that was short already" {
   var state = crowded_state()
   state.order(["begin main", "bend spare 1 4", "drop video"])
   expect state.ask("channels")[1].ends_with(" main=6.36 spare=0.52")
-  expect state.shows() == "active=spare traffic=degraded returns-in=none"
+  expect state.traffic_status() == "active=spare traffic=degraded returns-in=none"
   state.undo("drop channel=video color=27 rate=100g required=0.00 power=13.00")
   expect state.ask("channels")[1].ends_with(" main=5.96 spare=-0.31")
-  expect state.shows() == "active=spare traffic=lost returns-in=none"
+  expect state.traffic_status() == "active=spare traffic=lost returns-in=none"
 }

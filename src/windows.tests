@@ -1,5 +1,5 @@
 // Whole maintenance jobs, and what each one cost.
-import ./helpers { TestState, backup, cards, new_state }
+import ./helpers { TestState, backup, cards, events_in, new_state }
 
 test "a clean job costs nothing, and its finished report stays as it is" {
   var state = new_state()
@@ -24,7 +24,7 @@ test "a clean job costs nothing, and its finished report stays as it is" {
     "route=main state=finished length=40.000 switches=2",
     "channel=cards lost=0.000 degraded=0.000 worst=3.84",
   ]
-  expect state.events() == [
+  expect events_in(state.ask("events")) == [
     "began route=main",
     "switched route=spare",
     "raised route=main alarm=fiber-cut span=2",
@@ -63,7 +63,7 @@ test "handling the wrong fiber is counted against each channel that it hurts" {
   state.wait(2s)
   state.order(["bend spare 1 10"])
   state.wait(4s)
-  expect state.shows() == "active=spare traffic=lost returns-in=none"
+  expect state.traffic_status() == "active=spare traffic=lost returns-in=none"
   state.order(["bend spare 1 0"])
   state.wait(1s)
   expect state.ask("report")[1..] == [
@@ -86,12 +86,12 @@ test "a cut on the main route loses traffic until work on the spare ends" {
   state.order([cards, "begin spare"])
   state.wait(1s)
   state.order(["cut main 1"])
-  expect state.shows() == "active=main traffic=lost returns-in=none"
+  expect state.traffic_status() == "active=main traffic=lost returns-in=none"
   state.wait(4s)
   state.order(["end"])
-  expect state.shows() == "active=spare traffic=good returns-in=none"
+  expect state.traffic_status() == "active=spare traffic=good returns-in=none"
   expect state.ask("report")[1] == "route=spare state=returning length=5.000 switches=1"
-  expect state.events() == [
+  expect events_in(state.ask("events")) == [
     "began route=spare",
     "raised route=main alarm=fiber-cut span=1",
     "ended route=spare",
@@ -123,7 +123,7 @@ test "a window during a wait starts both the wait and the count afresh" {
   state.order(["begin main"])
   state.wait(1s)
   state.order(["end"])
-  expect state.shows() == "active=spare traffic=degraded returns-in=10.000"
+  expect state.traffic_status() == "active=spare traffic=degraded returns-in=10.000"
   state.wait(10s)
   expect state.ask("report")[1..] == [
     "route=main state=finished length=11.000 switches=1",
@@ -180,11 +180,11 @@ test "with no waiting period, traffic returns at the end of the window" {
   var state = new_state(0s)
   state.order(["begin main"])
   state.wait(5s)
-  expect state.shows() == "active=spare traffic=good returns-in=none"
+  expect state.traffic_status() == "active=spare traffic=good returns-in=none"
   state.order(["end"])
-  expect state.shows() == "active=main traffic=good returns-in=none"
+  expect state.traffic_status() == "active=main traffic=good returns-in=none"
   expect state.ask("report") == ["ok 1", "route=main state=finished length=5.000 switches=2"]
-  expect state.events()
+  expect events_in(state.ask("events"))
     == ["began route=main", "switched route=spare", "ended route=main", "switched route=main"]
 }
 
