@@ -1,5 +1,15 @@
 // Slips, and taking them back.
-import ./helpers { TestState, backup, cards, events_in, new_state }
+import tasks
+import server/scenarios { close, wait }
+import ./helpers { TestState, backup, cards, events_in, field, new_state }
+import ./main { ask, ask_as, with_server }
+
+// The amplifiers have run out of power, so each strong channel costs cards some margin.
+fn crowded_state() -> TestState {
+  var state = new_state()
+  state.order([cards, "add a 25 100g 0 13", "add b 26 100g 0 13", "add video 27 100g 0 13"])
+  state
+}
 
 test "undo goes back one step only" {
   var state = new_state()
@@ -155,13 +165,6 @@ test "the report keeps the harm and the lines of what was undone" {
   ]
 }
 
-// The amplifiers have run out of power, so each strong channel costs cards some margin.
-fn crowded_state() -> TestState {
-  var state = new_state()
-  state.order([cards, "add a 25 100g 0 13", "add b 26 100g 0 13", "add video 27 100g 0 13"])
-  state
-}
-
 test "a channel doesn't come back if that would push another below its margin" {
   (damage, shortfall) = each(
     (["bend spare 1 0.38"][..], "route=spare margin=2.99"),
@@ -218,4 +221,61 @@ test "undo may lose a channel that was short already" {
   state.undo("drop channel=video color=27 rate=100g required=0.00 power=13.00")
   expect state.ask("channels")[1].ends_with(" main=5.96 spare=-0.31")
   expect state.traffic_status() == "active=spare traffic=lost returns-in=none"
+}
+
+test "a fresh server has nothing to undo, and says how undo and latest are used" with scenarios {
+  with_server(["--wait", "10s"], () => {
+    expect ask("undo\nundo 2") == ["err nothing-to-undo", "err usage undo"]
+    expect ask("latest\nlatest 1") == ["ok 0", "err usage latest"]
+    expect ask("help").has("undo")
+  })
+}
+
+test "another caller can undo a change, after refusals, questions and time" with scenarios {
+  with_server(["--wait", "10s"], () => {
+    expect ask("add cards 24 400g\nbend spare 3 0.5") == ["ok", "ok"]
+    expect ask("cut main 9\nend\nstatus")[..3] == ["err no-such-span", "err no-window", "ok 3"]
+    close("operator")
+    wait(30s)
+    expect ask_as("other", "undo") == ["ok 1", "change=bend route=spare span=3 bend=0.50"]
+    expect ask_as("other", "spans spare")[3] == "span=3 km=95 loss=20.00 bend=0.00 fiber=whole"
+  })
+}
+
+test "a caller sees that undo takes back another caller's change" with scenarios {
+  with_server(["--wait", "10s"], () => {
+    expect ask("add cards 24 400g\nbegin main") == ["ok", "ok"]
+    expect ask("cut spare 2\ngain main 2 5") == ["ok", "ok"]
+    expect ask_as("other", "splice spare 2") == ["ok"]
+
+    expect ask("latest") == ["ok 1", "change=splice route=spare span=2"]
+    expect field(ask("status")[1], "traffic") == "good"
+    expect ask("undo") == ["ok 1", "change=splice route=spare span=2"]
+    expect field(ask("status")[1], "traffic") == "lost"
+    expect ask("latest\nundo") == ["ok 0", "err nothing-to-undo"]
+  })
+}
+
+test "of clients that undo at once, only one does" with scenarios {
+  with_server([], () => {
+    expect ask("cut spare 3\ncut spare 1") == ["ok", "ok"]
+    replies = simulate(only: [], () => tasks.map_index(3, i => ask_as("client-{i}", "undo")))
+    expect replies.map(reply => reply.join("\n")).sorted()
+      == ["err nothing-to-undo", "err nothing-to-undo", "ok 1\nchange=cut route=spare span=1"]
+    expect ask("alarms") == ["ok 1", "route=spare alarm=fiber-cut span=3"]
+  })
+}
+
+test "undo names what it took back, though another caller makes a change at once" with scenarios {
+  with_server([], () => {
+    expect ask("cut spare 3") == ["ok"]
+    replies = simulate(only: [], () => {
+      tasks.map(["undo", "cut spare 1"], command => ask_as(command, command))
+    })
+
+    (undone, kept) = if replies[0][1].ends_with("span=1") { (1, 3) } else { (3, 1) }
+    expect replies == [["ok 1", "change=cut route=spare span={undone}"], ["ok"]]
+    expect ask("spans spare").filter(line => line.ends_with("=cut")).map(cut => field(cut, "span"))
+      == ["{kept}"]
+  })
 }

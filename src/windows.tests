@@ -1,5 +1,16 @@
 // Whole maintenance jobs, and what each one cost.
-import ./helpers { TestState, backup, cards, events_in, new_state }
+import tasks
+import server/scenarios { close, move_clock, wait }
+import ./helpers { TestState, backup, cards, events_in, field, new_state }
+import ./main { ask, ask_as, with_server }
+
+// A window on the main route, whose count has no room for another name.
+fn state_with_full_report() -> TestState {
+  var state = new_state()
+  state.order(["begin main"])
+  for number in 1..=1000 { state.order(["add n{number} 1 100g", "drop n{number}"]) }
+  state
+}
 
 test "a clean job costs nothing, and its finished report stays as it is" {
   var state = new_state()
@@ -151,8 +162,7 @@ test "channels come and go during a count" {
 test "a name that's added again is last in channels, and keeps its place in the report" {
   var state = new_state()
   state.order([cards, "begin main", backup, "drop cards", cards])
-  expect state.ask("channels")[1..].map(line => "{line.cut(' ').0}")
-    == ["channel=backup", "channel=cards"]
+  expect state.ask("channels")[1..].map(line => field(line, "channel")) == ["backup", "cards"]
   expect state.ask("report") == [
     "ok 3",
     "route=main state=open length=0.000 switches=1",
@@ -212,14 +222,6 @@ test "asking more often doesn't change the times" {
   ]
 }
 
-// A window on the main route, whose count has no room for another name.
-fn state_with_full_report() -> TestState {
-  var state = new_state()
-  state.order(["begin main"])
-  for number in 1..=1000 { state.order(["add n{number} 1 100g", "drop n{number}"]) }
-  state
-}
-
 test "a report that has left out a name says so, until the next window" {
   var state = state_with_full_report()
   state.order(["add n1 1 100g"])
@@ -245,4 +247,31 @@ test "a name that comes after the count doesn't make its report incomplete" {
   state.wait(10s)
   state.order([cards])
   expect state.ask("report")[1] == "route=main state=finished length=10.000 switches=2"
+}
+
+test "a window outlasts its caller, and another caller can end it" with scenarios {
+  with_server([], () => {
+    expect ask("add cards 24 400g\nbegin spare\ncut spare 2") == ["ok", "ok", "ok"]
+    close("operator")
+    move_clock(1h)  // Setting the date doesn't lengthen the count.
+    wait(5s)
+    expect ask_as("other", "end") == ["ok"]
+    report = ask_as("other", "report")
+    expect report[1].starts_with("route=spare state=finished length=5.")
+    expect report[2..] == ["channel=cards lost=0.000 degraded=0.000 worst=6.36"]
+  })
+}
+
+test "of clients that begin or end a window at once, only one does" with scenarios {
+  with_server([], () => {
+    replies = simulate(only: [], () => {
+      begins = tasks.map_index(2, i => ask_as("opener-{i}", "begin main")[0])
+      ends = tasks.map_index(2, i => ask_as("closer-{i}", "end")[0])
+      begins.sorted() + ends.sorted()
+    })
+
+    expect replies == ["err window-open route=main", "ok", "err no-window", "ok"]
+    expect events_in(ask("events"))
+      == ["began route=main", "switched route=spare", "ended route=main"]
+  })
 }
