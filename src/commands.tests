@@ -7,12 +7,12 @@ import ./helpers { TestState, field, new_state }
 import ./link { Link }
 import ./optics
 import ./protection { WaitingPeriod }
-import ./route { Route, Side }
+import ./route { Km, Route, Side }
 import ./units { Db }
 
-data ModelRoute { km: List<Int>, bends: List<F64>, cuts: List<Bool>, gains: List<F64> }
+data ModelRoute { km: List<Km>, bends: List<F64>, cuts: List<Bool>, gains: List<F64> }
 
-fn ModelRoute.new(km: List<Int>) -> ModelRoute {
+fn ModelRoute.new(km: [Km]) -> ModelRoute {
   var gains: List<F64> = [10.0]
   for length in km { gains.push(0.2 * F64(length) + 1.0) }
   ModelRoute { km, bends: km.map(_ => 0.0), cuts: km.map(_ => false), gains }
@@ -248,8 +248,11 @@ fn Model.status(self) -> List<Text> {
   lines
 }
 
-// Returns the reply.
-fn Model.add(edit self, new: Channel) -> Text {
+// A command, and the reply that it has to get. Each method that returns one has already carried it
+// out on the model.
+data Step { command: Text, reply: Text = "ok" }
+
+fn Model.refusal_to_add(self, new: Channel) -> Text? {
   if @channels.any(other => other.name == new.name) { return "err name-taken" }
   for other in @channels {
     if other.color == new.color { return "err color-taken channel={other.name}" }
@@ -265,47 +268,53 @@ fn Model.add(edit self, new: Channel) -> Text {
     }
   }
 
+  none
+}
+
+fn Model.add(edit self, new: Channel) -> Step {
+  command = "add {new.name} {new.color} {rate_label(new)} {new.required_margin} {new.power}"
+  if @refusal_to_add(new) is some(reply) { return Step { command, reply } }
+
   @channels.push(new)
   @to_undo = ModelChange.of_channel(:remove(new.name), "add", new)
-  "ok"
+  Step { command }
 }
 
-// These return the command that does the same.
-fn Model.drop(edit self, place: Size) -> Text {
+fn Model.drop(edit self, place: Size) -> Step {
   dropped = @channels.remove(place)
   @to_undo = ModelChange.of_channel(:put_back(place, dropped), "drop", dropped)
-  "drop {dropped.name}"
+  Step { command: "drop {dropped.name}" }
 }
 
-fn Model.set_cut(edit self, side: Side, index: Size, is_cut: Bool) -> Text {
+fn Model.set_cut(edit self, side: Side, index: Size, is_cut: Bool) -> Step {
   verb = if is_cut { "cut" } else { "splice" }
   @to_undo = ModelChange {
     reversal: :cut(side, index, replace(edit @routes[Int(side)].cuts[index], is_cut)),
     line: "change={verb} route={side} span={index + 1}",
   }
 
-  "{verb} {side} {index + 1}"
+  Step { command: "{verb} {side} {index + 1}" }
 }
 
-fn Model.set_bend(edit self, side: Side, index: Size, loss: F64) -> Text {
+fn Model.set_bend(edit self, side: Side, index: Size, loss: F64) -> Step {
   @to_undo = ModelChange {
     reversal: :bend(side, index, replace(edit @routes[Int(side)].bends[index], loss)),
     line: "change=bend route={side} span={index + 1} bend={loss.to_fixed(2)}",
   }
 
-  "bend {side} {index + 1} {loss}"
+  Step { command: "bend {side} {index + 1} {loss}" }
 }
 
-fn Model.set_gain(edit self, side: Side, index: Size, gain: F64) -> Text {
+fn Model.set_gain(edit self, side: Side, index: Size, gain: F64) -> Step {
   @to_undo = ModelChange {
     reversal: :gain(side, index, replace(edit @routes[Int(side)].gains[index], gain)),
     line: "change=gain route={side} amp={index + 1} set={gain.to_fixed(2)}",
   }
 
-  "gain {side} {index + 1} {gain}"
+  Step { command: "gain {side} {index + 1} {gain}" }
 }
 
-fn Model.latest(self) -> Text { @to_undo.map(change => "ok 1\n{change.line}") else "ok 0" }
+fn Model.latest(self) -> List<Text> { [@to_undo?.line else return []] }
 
 fn Model.refusal_to_put_back(self, place: Size, dropped: Channel) -> Text? {
   proposed = @channels[..place] + [dropped] + @channels[place..]
@@ -323,12 +332,13 @@ fn Model.refusal_to_put_back(self, place: Size, dropped: Channel) -> Text? {
   none
 }
 
-fn Model.undo(edit self) -> Text {
-  change = @to_undo else return "err nothing-to-undo"
+fn Model.undo(edit self) -> Step {
+  command = "undo"
+  change = @to_undo else return Step { command, reply: "err nothing-to-undo" }
   match change.reversal {
     :remove(name) => @channels.retain(channel => channel.name != name)
     :put_back(place, dropped) => {
-      if @refusal_to_put_back(place, dropped) is some(reply) { return reply }
+      if @refusal_to_put_back(place, dropped) is some(reply) { return Step { command, reply } }
       @channels.insert(place, dropped)
     }
     :cut(side, index, was_cut) => @routes[Int(side)].cuts[index] = was_cut
@@ -337,84 +347,74 @@ fn Model.undo(edit self) -> Text {
   }
 
   @to_undo = none
-  "ok 1\n{change.line}"
+  Step { command, reply: "ok 1\n{change.line}" }
 }
 
-fn Model.begin(edit self, side: Side) -> Text {
+fn Model.refusal_to_begin(self, side: Side) -> Text? {
   if @window is some(open) { return "err window-open route={open}" }
   if side is :spare and @is_on_spare { return "err route-in-use" }
   if side is :main and not @is_on_spare and @alarms[1] is not none { return "err spare-has-fault" }
+  none
+}
+
+fn Model.begin(edit self, side: Side) -> Step {
+  command = "begin {side}"
+  if @refusal_to_begin(side) is some(reply) { return Step { command, reply } }
+
   @window = side
   @count = ModelCount { side }
   @to_undo = none
   @log(@now, "began route={side}")
-  "ok"
+  Step { command }
 }
 
-fn Model.end(edit self) -> Text {
-  side = @window.take() else return "err no-window"
+fn Model.end(edit self) -> Step {
+  command = "end"
+  side = @window.take() else return Step { command, reply: "err no-window" }
   @to_undo = none
   @log(@now, "ended route={side}")
-  "ok"
+  Step { command }
 }
 
-data Step { command: Text, reply: Text = "ok" }
+// The command changes nothing, so only time passes.
+fn Model.wait(edit self, time: Duration) -> Step {
+  @now += time
+  Step { command: "events 1000000", reply: "ok 0" }
+}
 
-// Takes one random step. Repairs are likelier than damage, so that waits often finish.
-fn Model.take_step(edit self, edit rng: random.Rng) -> Step {
+// Repairs are likelier than damage, so that waits often finish.
+fn take_random_step(edit model: Model, edit rng: random.Rng) -> Step {
   side = Side.all[rng.below(2)]
-  plain = @routes[Int(side)]
+  plain = model.routes[Int(side)]
   index = rng.below(plain.km.size)
   match rng.below(18) {
-    0..=2 => {
-      new = Channel {
-        name: "c{rng.below(12)}",
-        color: 1 + 4 * rng.below(12),
-        rate: Rate.all[rng.below(3)],
-        required_margin: channel.RequiredMargin(rng.below(6)),
-        power: channel.LaunchPower(rng.below(16)),
-      }
-
-      command = "add {new.name} {new.color} {rate_label(new)} {new.required_margin} {new.power}"
-      Step { command, reply: @add(new) }
-    }
-    3 => {
-      if @channels.is_empty() {
-        return Step { command: "drop c0", reply: "err no-such-channel" }
-      }
-
-      Step { command: @drop(rng.below(@channels.size)) }
-    }
-    4 => Step { command: @set_cut(side, index, rng.below(2) == 0) }
-    5 => Step { command: @set_bend(side, index, F64(rng.below(15))) }
-    6 => Step { command: @set_gain(side, rng.below(plain.gains.size), F64(10 + rng.below(14))) }
-    7 | 8 => Step { command: @set_bend(side, index, 0.0) }
-    9 => Step { command: @set_cut(side, plain.cuts.find(true) else index, false) }
+    0..=2 => model.add(Channel {
+      name: "c{rng.below(12)}",
+      color: 1 + 4 * rng.below(12),
+      rate: Rate.all[rng.below(3)],
+      required_margin: channel.RequiredMargin(rng.below(6)),
+      power: channel.LaunchPower(rng.below(16)),
+    })
+    3 if model.channels.is_empty() => Step { command: "drop c0", reply: "err no-such-channel" }
+    3 => model.drop(rng.below(model.channels.size))
+    4 => model.set_cut(side, index, rng.below(2) == 0)
+    5 => model.set_bend(side, index, F64(rng.below(15)))
+    6 => model.set_gain(side, rng.below(plain.gains.size), F64(10 + rng.below(14)))
+    7 | 8 => model.set_bend(side, index, 0.0)
+    9 => model.set_cut(side, plain.cuts.find(true) else index, false)
     10 => match rng.below(3) {
       0 => Step { command: "cut {side} {plain.km.size + 1}", reply: "err no-such-span" }
       1 => Step { command: "gain {side} {plain.km.size + 2} 0", reply: "err no-such-amp" }
       else => Step { command: "drop c", reply: "err no-such-channel" }
     }
-    11 => Step { command: "begin {side}", reply: @begin(side) }
-    12 | 13 => Step { command: "end", reply: @end() }
-    14 | 15 => Step { command: "undo", reply: @undo() }
-    else => {
-      @now += [1s - 1us, 1s, 150s, 299s, 300s - 1us, 300s][rng.below(6)]
-
-      // This changes nothing, so only time passes.
-      Step { command: "events 1000000", reply: "ok 0" }
-    }
+    11 => model.begin(side)
+    12 | 13 => model.end()
+    14 | 15 => model.undo()
+    else => model.wait([1s - 1us, 1s, 150s, 299s, 300s - 1us, 300s][rng.below(6)])
   }
 }
 
 fn rate_label(channel: Channel) -> Str { ["100g", "200g", "400g"][Int(channel.rate)] }
-
-// The lines of a listing, after the one that counts them.
-fn TestState.listing(edit self, command: Str) -> List<Text> {
-  lines = @ask(command)
-  expect lines[0] == "ok {lines.size - 1}"
-  lines[1..]
-}
 
 // These allow for the floats' own error. Fiber losses often put a power just halfway between two
 // hundredths, and then either will do.
@@ -492,41 +492,55 @@ fn Model.channel_line(self, index: Size) -> Text {
     + " required={shown.required_margin} main={margins[0]} spare={margins[1]}"
 }
 
+// A state and a model that begin alike and take the same steps.
+data Rehearsal { state: TestState, model: Model }
+
+fn Rehearsal.new(waiting_period: WaitingPeriod, main: [Km], spare: [Km]) -> Rehearsal {
+  Rehearsal {
+    state: new_state(waiting_period, main, spare),
+    model: Model { routes: [ModelRoute.new(main), ModelRoute.new(spare)], waiting_period },
+  }
+}
+
+// Takes a step on the model and then on the state. Returns the reply, which both have to give.
+fn Rehearsal.step(edit self, take_step: fn(edit Model) -> Step) -> Text {
+  step = take_step(edit @model)
+  @model.settle()
+  @state.wait_until(@model.now)
+  expect @state.ask(step.command).join("\n") == step.reply
+  step.reply
+}
+
+// Compares the link and its listings. The first `events_seen` events have been compared already.
+fn Rehearsal.compare(edit self, events_seen: Size) {
+  compare_link(@state.inner.link, @model)
+  expect @state.listing("latest") == @model.latest()
+  expect @state.listing("status") == @model.status()
+  expect @state.listing("alarms") == @model.alarms.filter_map(alarm => alarm)
+  expect @state.listing("events {events_seen}") == @model.events[events_seen..]
+  expect @state.listing("report") == @model.report()
+  expect @state.listing("channels")
+    == List.filled_by(@model.channels.size, i => @model.channel_line(i))
+  for side in Side.all {
+    plain = @model.routes[Int(side)]
+    compare_amps(@state.listing("amps {side}"), plain, @model.channels)
+    compare_receivers(@state.listing("receivers {side}"), plain, @model.channels)
+  }
+}
+
 // Returns every reply to a step, every status, every report and every event.
 fn rehearse(seed: u64, waiting_period: WaitingPeriod) -> List<Text> {
   var rng = random.new(seed), transcript = List<Text>()
-  var state = new_state(waiting_period, [80, 70], [90, 60, 95])
-  var model = Model {
-    routes: [ModelRoute.new([80, 70]), ModelRoute.new([90, 60, 95])],
-    waiting_period,
-  }
-
+  var both = Rehearsal.new(waiting_period, [80, 70], [90, 60, 95])
   for _ in 0..225 {
-    seen = model.events.size
-    step = model.take_step(edit rng)
-    model.settle()
-    state.wait_until(model.now)
-    expect state.ask(step.command).join("\n") == step.reply
-    expect state.ask("latest").join("\n") == model.latest()
-    compare_link(state.inner.link, model)
-
-    expect state.listing("status") == model.status()
-    expect state.listing("alarms") == model.alarms.filter_map(alarm => alarm)
-    expect state.listing("events {seen}") == model.events[seen..]
-    expect state.listing("report") == model.report()
-    expect state.listing("channels")
-      == List.filled_by(model.channels.size, i => model.channel_line(i))
-    for side in Side.all {
-      plain = model.routes[Int(side)]
-      compare_amps(state.listing("amps {side}"), plain, model.channels)
-      compare_receivers(state.listing("receivers {side}"), plain, model.channels)
-    }
-
-    transcript += [step.reply, model.status()[0]] + model.report()
+    events_seen = both.model.events.size
+    reply = both.step(model => take_random_step(edit model, edit rng))
+    both.compare(events_seen)
+    transcript += [reply, both.model.status()[0]] + both.model.report()
   }
 
-  expect state.listing("events") == model.events
-  transcript + model.events
+  expect both.state.listing("events") == both.model.events
+  transcript + both.model.events
 }
 
 test "the server agrees with the model through any rehearsal" (seed: u64) { _ = rehearse(seed, 5m) }
@@ -579,32 +593,21 @@ test "a few rehearsals reach every refusal, alarm and switch" {
 test "the server and the model refuse to bring back the same channels" {
   var rng = random.new(1), replies = List<Text>()
   for _ in 0..1000 {
-    var state = new_state(5m, [80, 70], [90, 60])
-    var model = Model {
-      routes: [ModelRoute.new([80, 70]), ModelRoute.new([90, 60])],
-      waiting_period: 5m,
-    }
-
+    var both = Rehearsal.new(5m, [80, 70], [90, 60])
     for color in 1..=8 {
       rate = Rate.all[rng.below(3)]
       power = channel.LaunchPower(if rate is :gigabits_100 { 12 } else { 2 + rng.below(6) })
-      new = Channel { name: "c{color}", color, rate, power }
-      expect state.ask("add {new.name} {color} {rate_label(new)} 3 {new.power}").join("\n")
-        == model.add(new)
+      _ = both.step(model => model.add(Channel { name: "c{color}", color, rate, power }))
     }
 
     for side in Side.all {
-      bend = F64(rng.below(10))
-      model.routes[Int(side)].bends[0] = bend
-      expect state.ask("bend {side} 1 {bend}").join("\n") == "ok"
+      _ = both.step(model => model.set_bend(side, 0, F64(rng.below(10))))
     }
 
-    expect state.ask(model.drop(rng.below(model.channels.size))).join("\n") == "ok"
-    reply = model.undo()
-    expect state.ask("undo").join("\n") == reply
-    expect state.ask("latest").join("\n") == model.latest()
-    expect state.inner.link.channels == model.channels
-    replies.push(reply)
+    _ = both.step(model => model.drop(rng.below(model.channels.size)))
+    replies.push(both.step(model => model.undo()))
+    expect both.state.listing("latest") == both.model.latest()
+    expect both.state.inner.link.channels == both.model.channels
   }
 
   for words in ["ok", "route=main", "route=spare"] {
@@ -615,32 +618,22 @@ test "the server and the model refuse to bring back the same channels" {
 // Rehearsals are too short to fill a report, so these begin with room for just two more names.
 test "the server and the model agree on which reports are incomplete" {
   var rng = random.new(1), headings = List<Text>()
-  var first_state = new_state(1s, [80, 70], [90, 60])
-  var first_model = Model {
-    routes: [ModelRoute.new([80, 70]), ModelRoute.new([90, 60])],
-    waiting_period: 1s,
-  }
-
-  expect first_state.ask("begin main").join("\n") == first_model.begin(:main)
+  var nearly_full = Rehearsal.new(1s, [80, 70], [90, 60])
+  _ = nearly_full.step(model => model.begin(:main))
   for number in 1..=998 {
     new = Channel { name: "n{number}", color: 1, rate: :gigabits_100 }
-    expect first_state.ask("add {new.name} 1 100g").join("\n") == first_model.add(new)
-    first_model.settle()
-    expect first_state.ask(first_model.drop(0)).join("\n") == "ok"
-    first_model.settle()
+    _ = nearly_full.step(model => model.add(new))
+    _ = nearly_full.step(model => model.drop(0))
   }
 
   for _ in 0..100 {
-    var state = copy first_state, model = copy first_model
+    var both = copy nearly_full
     for _ in 0..rng.below(40) {
-      step = model.take_step(edit rng)
-      model.settle()
-      state.wait_until(model.now)
-      expect state.ask(step.command).join("\n") == step.reply
+      _ = both.step(model => take_random_step(edit model, edit rng))
     }
 
-    report = state.listing("report")
-    expect report == model.report()
+    report = both.state.listing("report")
+    expect report == both.model.report()
     if report.size == 1001 { headings.push(report[0]) }
   }
 
@@ -667,8 +660,8 @@ fn draw_db(edit rng: random.Rng, low: Int, high: Int) -> Db {
 // The rehearsals keep to mild settings, so that channels are often accepted.
 test "the figures agree with the model over the whole range of every setting" (seed: u64) {
   var rng = random.new(seed)
-  km = List.filled_by(draw(edit rng, 1, 32), _ => draw(edit rng, 1, 150))
-  var real = Route.new(km.map(length => route.Km(length))), plain = ModelRoute.new(km)
+  km = List.filled_by(draw(edit rng, 1, 32), _ => Km(draw(edit rng, 1, 150)))
+  var real = Route.new(km), plain = ModelRoute.new(km)
   for index in 0..km.size {
     bend = route.BendLoss(draw_db(edit rng, 0, 40))
     real.apply(:bend(index + 1, bend))

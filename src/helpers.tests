@@ -42,6 +42,13 @@ pub fn TestState.ask(edit self, command: Str) -> List<Text> {
   commands.run(edit @inner, protocol.parse(command)).split('\n').map(line => "{line}")
 }
 
+// The lines of a listing, after the one that counts them.
+pub fn TestState.listing(edit self, command: Str) -> List<Text> {
+  lines = @ask(command)
+  expect lines[0] == "ok {lines.size - 1}"
+  lines[1..]
+}
+
 pub fn TestState.order(edit self, changes: [Str]) {
   for change in changes { expect @ask(change) == ["ok"] }
 }
