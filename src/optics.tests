@@ -1,4 +1,6 @@
+import random
 import ./channel { Color, LaunchPower, Rate }
+import ./model_optics { ModelRoute, is_nearest, is_rounded_down }
 import ./route { Km, Work }
 
 fn at_color(color: Color, power: LaunchPower = 2) -> Channel {
@@ -17,6 +19,20 @@ fn after(lengths: [Km], works: [Work]) -> Route {
 
 fn first_reception(route: Route, channels: [Channel]) -> Reception {
   (trace(route, channels).received else panic("the route is whole"))[0]
+}
+
+// A whole number from `low` to `high`, which is often one of those two.
+fn draw(edit rng: random.Rng, low: Int, high: Int) -> Int {
+  match rng.below(6) {
+    0 => low
+    1 => high
+    else => low + rng.below(high - low + 1)
+  }
+}
+
+// The same, in hundredths.
+fn draw_db(edit rng: random.Rng, low: Int, high: Int) -> Db {
+  Db(0.01) * draw(edit rng, 100 * low, 100 * high)
 }
 
 // By hand, with the textbook's SNR = 57.95 + input - noise figure for an amplifier at 193.7 THz:
@@ -91,4 +107,46 @@ test "no amplifier gives more than its power or its gain, and no channel gets cl
 
   // The first amplifier's noise alone allows no more than this.
   for index, reception in received { expect reception.snr <= channels[index].power + 42.51 }
+}
+
+// The rehearsals in commands.tests keep to mild settings, so that channels are often accepted.
+test "the figures agree with the model over the whole range of every setting" (seed: u64) {
+  var rng = random.new(seed)
+  km = List.filled_by(draw(edit rng, 1, 32), _ => Km(draw(edit rng, 1, 150)))
+  var real = Route.new(km), plain = ModelRoute.new(km)
+  for index in 0..km.size {
+    bend = route.BendLoss(draw_db(edit rng, 0, 40))
+    real.apply(:bend(index + 1, bend))
+    plain.bends[index] = F64(bend)
+  }
+
+  for index in 0..=km.size {
+    gain = Gain(draw_db(edit rng, 0, 35))
+    real.apply(:gain(index + 1, gain))
+    plain.gains[index] = F64(gain)
+  }
+
+  var colors = List.filled_by(48, i => Color(i + 1))
+  rng.shuffle(edit colors)
+  channels = colors[..draw(edit rng, 1, 48)].map(color => Channel {
+    name: "c{color}",
+    color,
+    rate: Rate.all[rng.below(3)],
+    power: LaunchPower(draw_db(edit rng, -20, 20)),
+  })
+
+  traced = trace(real, channels)
+  budget = plain.budget(channels)
+  for i, amp in traced.amps {
+    :on(reading) = amp else panic("nothing is cut")
+    expect is_nearest(reading.input else panic("there are channels"), budget.inputs[i])
+    expect is_nearest(reading.output else panic("there are channels"), budget.outputs[i])
+    expect is_nearest(reading.gain, budget.gains[i])
+  }
+
+  for i, reception in traced.received else panic("nothing is cut") {
+    expect is_nearest(reception.power, budget.powers[i])
+    expect is_rounded_down(reception.snr, budget.snrs[i])
+    expect is_rounded_down(reception.margin, budget.margins[i])
+  }
 }
