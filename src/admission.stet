@@ -1,6 +1,6 @@
 // Decides whether there's room for one more channel.
 import ./channel { Channel, Name }
-import ./optics { carries_well }
+import ./optics { Reception, carries_well }
 import ./route { Route, Side }
 import ./units { Db }
 
@@ -46,11 +46,12 @@ pub spec fn Refusal.is_first_reason(
 // The channel at `index` in `after` is below its margin on the route, and had it in `before`.
 pub spec fn is_pushed_short(route: Route, before: [Channel], after: [Channel], index: Int) -> Bool {
   0 <= index < after.size
-    and optics.trace(route, before).received is some(then)
-    and optics.trace(route, after).received is some(now)
-    and now[index].margin < after[index].required_margin
+    and optics.trace(route, before).received is some(received_before)
+    and optics.trace(route, after).received is some(received_after)
+    and received_after[index].margin < after[index].required_margin
     and any at, channel in before {
-      channel.name == after[index].name and then[at].margin >= after[index].required_margin
+      channel.name == after[index].name
+        and received_before[at].margin >= after[index].required_margin
     }
 }
 
@@ -58,8 +59,7 @@ pub spec fn keeps_margins(route: Route, before: [Channel], after: [Channel]) -> 
   every index in 0..after.size { not is_pushed_short(route, before, after, index) }
 }
 
-// Returns the channels with the new one last. A cut route is judged as it will be once it's
-// spliced, or a channel that was added during a repair could keep traffic from ever going back.
+// Returns the channels with the new one last.
 pub fn admit(main: Route, spare: Route, channels: [Channel], new: Channel) -> List<Channel>
     fails Refusal {
   claim if succeeds { result == channels + [new] }
@@ -75,8 +75,8 @@ pub fn admit(main: Route, spare: Route, channels: [Channel], new: Channel) -> Li
   }
 
   proposed = channels + [new]
-  check_margins(:main, main.spliced(), proposed)
-  check_margins(:spare, spare.spliced(), proposed)
+  check_margins(:main, main, proposed, is_protected: _ => true)
+  check_margins(:spare, spare, proposed, is_protected: _ => true)
   proposed
 }
 
@@ -87,43 +87,50 @@ pub fn readmit(main: Route, spare: Route, channels: [Channel], restored: [Channe
     == (keeps_margins(main.spliced(), channels, restored)
       and keeps_margins(spare.spliced(), channels, restored))
 
-  check_margins_kept(:main, main.spliced(), channels, restored)
-  check_margins_kept(:spare, spare.spliced(), channels, restored)
+  on_main = received_once_spliced(main, channels)
+  check_margins(:main, main, restored, is_protected: one => has_margin(one, channels, on_main))
+  on_spare = received_once_spliced(spare, channels)
+  check_margins(:spare, spare, restored, is_protected: one => has_margin(one, channels, on_spare))
 }
 
-fn check_margins_kept(side: Side, route: Route, channels: [Channel], restored: [Channel])
+// Fails for the oldest protected channel that's below its margin on the route, with any cuts
+// spliced.
+fn check_margins(side: Side, route: Route, channels: [Channel], is_protected: fn(Channel) -> Bool)
     fails Refusal {
-  claim succeeds == keeps_margins(route, channels, restored)
-
-  before = optics.trace(route, channels).received else panic("the route has been spliced")
-  after = optics.trace(route, restored).received else panic("the route has been spliced")
-  for index, channel in restored {
-    margin = after[index].margin
-    required = channel.required_margin
-    if margin >= required { continue }
-
-    for at, present in channels {
-      if present.name == channel.name and before[at].margin >= required {
-        fail Refusal.too_little_margin(Shortfall { channel: channel.name, side, margin, required })
-      }
+  claim optics.trace(route.spliced(), channels).received is some(receptions)
+    and succeeds == every index, channel in channels {
+      if is_protected(channel) { receptions[index].margin >= channel.required_margin }
     }
-  }
-}
 
-fn check_margins(side: Side, route: Route, channels: [Channel]) fails Refusal {
-  claim succeeds == carries_well(route, channels)
-  claim if fails refusal {
-    refusal is :too_little_margin(shortfall)
-      and shortfall.side == side
-      and shortfall.is_oldest(route, channels)
-  }
-
-  received = optics.trace(route, channels).received else panic("the route has been spliced")
+  received = received_once_spliced(route, channels)
   for index, channel in channels {
     margin = received[index].margin
     required = channel.required_margin
-    if margin < required {
+    if margin < required and is_protected(channel) {
       fail Refusal.too_little_margin(Shortfall { channel: channel.name, side, margin, required })
     }
   }
+}
+
+// It's one of `channels`, and has its margin in `received`.
+fn has_margin(channel: Channel, channels: [Channel], received: [Reception]) -> Bool {
+  require received.size == channels.size
+
+  claim result == any index, other in channels {
+    other.name == channel.name and received[index].margin >= channel.required_margin
+  }
+
+  for index, other in channels {
+    if other.name == channel.name and received[index].margin >= channel.required_margin {
+      return true
+    }
+  }
+
+  false
+}
+
+// A cut route is judged as it will be once it's spliced, or a channel that was added during a
+// repair could keep traffic from ever going back.
+fn received_once_spliced(route: Route, channels: [Channel]) -> List<Reception> {
+  optics.trace(route.spliced(), channels).received else panic("light gets through a spliced route")
 }
