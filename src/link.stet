@@ -15,7 +15,11 @@ pub data Settings { main: Route, spare: Route, channels: List<Channel> }
 pub type Change = add(Channel) | drop(Channel) | work(Side, Work)
 
 // The latest change, and the settings that it found, which `undo` would put back.
-pub data Latest { change: Change, earlier: Settings }
+pub data Latest { change: Change, before: Settings }
+
+pub data NoSuchChannel {}
+
+pub data NothingToUndo {}
 
 pub type Link {
   pub readonly main: Route,
@@ -26,6 +30,7 @@ pub type Link {
   // Frozen keeps this out of the copy that every command makes.
   pub readonly latest: Frozen<Latest>? = none,
 }
+  // --- Health
   // The switch always acts on the routes and channels as they are now.
   claim @protection.main == assess(@main, @channels)
   claim @protection.spare == assess(@spare, @channels)
@@ -34,6 +39,8 @@ pub type Link {
   claim @protection.main.first_cut == @main.first_cut()
   claim @protection.spare.first_cut == @spare.first_cut()
   claim @protection.main.fits(@channels.size) and @protection.spare.fits(@channels.size)
+
+  // --- Switching
 
   // It's the routes as a change leaves them that move traffic, and never a state partway through.
   claim every method except [begin] {
@@ -53,6 +60,8 @@ pub type Link {
     }
   }
 
+  // --- Waiting
+
   // Traffic only returns to a main route that gives every channel its margin, after the wait.
   claim every method {
     if old @protection.active is :spare and @protection.active is :main {
@@ -64,8 +73,14 @@ pub type Link {
   claim every method except [pass_time] { @protection.wait_left >= old @protection.wait_left }
   claim every method { @protection.waiting_period == old @protection.waiting_period }
 
-  // Nothing else opens or closes a window.
+  // --- Windows
+
+  // Only `begin` and `end` open or close a window.
   claim every method except [begin, end] { @protection.window == old @protection.window }
+
+  // --- Channels
+
+  claim are_distinct(@channels)
 
   // However a channel joins the link, it takes no other's margin, on either route.
   claim every method {
@@ -77,65 +92,15 @@ pub type Link {
     }
   }
 
-  claim are_distinct(@channels)
-
-  // What `undo` would put back is as sound, and differs in its routes or its channels but not both.
-  claim if @latest?.earlier is some(earlier) {
-    are_distinct(earlier.channels)
-      and (earlier.channels == @channels or (earlier.main == @main and earlier.spare == @spare))
-  }
+  // --- Undo
 
   // The latest change is all that lies between what `undo` would put back and the link as it is.
-  claim if @latest is some(latest) { latest.value.leads_to(@main, @spare, @channels) }
-
-// Making the change to the earlier settings gives exactly these.
-spec fn Latest.leads_to(self, main: Route, spare: Route, channels: [Channel]) -> Bool {
-  has_same_routes = main == @earlier.main and spare == @earlier.spare
-  match @change {
-    :add(added) => has_same_routes and channels == @earlier.channels + [added]
-    :drop(dropped) => has_same_routes
-      and @earlier.channels.has(dropped)
-      and channels == @earlier.channels.filter(channel => channel.name != dropped.name)
-    :work(side, work) => channels == @earlier.channels and match side {
-      :main => main.is_after(work, @earlier.main) and spare == @earlier.spare
-      :spare => spare.is_after(work, @earlier.spare) and main == @earlier.main
-    }
+  claim if @latest is some(latest) {
+    latest.value.leads_to(Settings { main: @main, spare: @spare, channels: @channels })
   }
-}
 
-// No two channels have the same name or the same color.
-spec fn are_distinct(channels: [Channel]) -> Bool {
-  every i in 0..channels.size {
-    every j in 0..i {
-      channels[i].name != channels[j].name and channels[i].color != channels[j].color
-    }
-  }
-}
-
-// `undo` would set every span, amplifier and channel as it is in `link`.
-pub spec fn Link.undoes_to(self, link: Link) -> Bool {
-  @latest?.earlier is some(earlier)
-    and earlier.main == link.main
-    and earlier.spare == link.spare
-    and earlier.channels == link.channels
-}
-
-// Light gets through the spare, and there some channel can be read, or has its margin, that can't
-// or doesn't on the main route. With no channels, it's enough that the main route is cut.
-spec fn is_worth_switching(main: Trace, spare: Trace, channels: [Channel]) -> Bool {
-  on_spare = spare.received else return false
-  on_main = main.received
-    else return channels.is_empty() or on_spare.any(reception => reception.margin >= 0)
-
-  any i, channel in channels {
-    on_main[i].margin < 0 <= on_spare[i].margin
-      or on_main[i].margin < channel.required_margin <= on_spare[i].margin
-  }
-}
-
-pub data NoSuchChannel {}
-
-pub data NothingToUndo {}
+  // The channels that `undo` would put back are distinct too.
+  claim if @latest is some(latest) { are_distinct(latest.before.channels) }
 
 pub fn Link.new(take main: Route, take spare: Route, waiting_period: WaitingPeriod) -> Link {
   claim result.main == main and result.spare == spare and result.channels.is_empty()
@@ -202,13 +167,13 @@ pub fn Link.work_on(edit self, side: Side, work: Work) fails NotOnRoute {
       == events_of_cut(old @protection, @channels.size, side, span)
   }
 
-  earlier = @settings()
+  before = @settings()
   match side {
     :main => @main.apply(work)
     :spare => @spare.apply(work)
   }
 
-  @latest = Frozen.of(Latest { change: :work(side, work), earlier })
+  @latest = Frozen.of(Latest { change: :work(side, work), before })
   reassess(edit @protection, @main, @spare, @channels)
 }
 
@@ -231,7 +196,7 @@ pub fn Link.add(edit self, channel: Channel) fails Refusal {
   }
 
   admitted = admission.admit(@main, @spare, @channels, channel)
-  @latest = Frozen.of(Latest { change: :add(channel), earlier: @settings() })
+  @latest = Frozen.of(Latest { change: :add(channel), before: @settings() })
   @channels = admitted
   reassess(edit @protection, @main, @spare, @channels)
 }
@@ -243,7 +208,7 @@ pub fn Link.drop(edit self, name: Str) fails NoSuchChannel {
   claim @main == old @main and @spare == old @spare
 
   index = @channels.find_where(channel => channel.name == name) else fail NoSuchChannel {}
-  @latest = Frozen.of(Latest { change: :drop(@channels[index]), earlier: @settings() })
+  @latest = Frozen.of(Latest { change: :drop(@channels[index]), before: @settings() })
   _ = @channels.remove(index)
   reassess(edit @protection, @main, @spare, @channels)
 }
@@ -257,26 +222,26 @@ pub fn Link.undo(edit self) fails NothingToUndo | Refusal {
 
   // It's only refused for a returning channel that would take another's margin.
   claim succeeds
-    == ((old @latest)?.earlier is some(settings)
-      and if settings.channels.size > (old @channels).size {
-        keeps_margins((old @main).spliced(), old @channels, settings.channels)
-          and keeps_margins((old @spare).spliced(), old @channels, settings.channels)
+    == ((old @latest) is some(undone)
+      and if undone.change is :drop(_) {
+        keeps_margins((old @main).spliced(), old @channels, undone.before.channels)
+          and keeps_margins((old @spare).spliced(), old @channels, undone.before.channels)
       })
 
-  earlier = @latest?.earlier else fail NothingToUndo {}
-  if earlier.channels.size > @channels.size {
-    admission.readmit(@main, @spare, @channels, earlier.channels)
+  latest = @latest else fail NothingToUndo {}
+  if latest.change is :drop(_) {
+    admission.readmit(@main, @spare, @channels, latest.before.channels)
   }
 
-  @main = earlier.main
-  @spare = earlier.spare
-  @channels = earlier.channels
+  @main = latest.before.main
+  @spare = latest.before.spare
+  @channels = latest.before.channels
   @latest = none
   reassess(edit @protection, @main, @spare, @channels)
 }
 
 pub fn Link.begin(edit self, side: Side) fails BeginRefusal {
-  claim @main == old @main and @spare == old @spare and @channels == old @channels
+  claim @settings() == (old self).settings()
   claim if fails { identical(self, old self) } else { @latest is none }
 
   // It's refused for the first reason that's true, and for no other.
@@ -309,7 +274,7 @@ pub fn Link.begin(edit self, side: Side) fails BeginRefusal {
 }
 
 pub fn Link.end(edit self) fails NoWindow {
-  claim @main == old @main and @spare == old @spare and @channels == old @channels
+  claim @settings() == (old self).settings()
   claim if fails { identical(self, old self) } else { @latest is none }
 
   spec before = old @protection
@@ -334,7 +299,7 @@ pub fn Link.end(edit self) fails NoWindow {
 pub fn Link.pass_time(edit self, elapsed: Duration) {
   require elapsed >= 0s
 
-  claim @main == old @main and @spare == old @spare and @channels == old @channels
+  claim @settings() == (old self).settings()
   claim identical(@latest, old @latest)
   claim @protection.wait_left >= old @protection.wait_left - elapsed
 
@@ -349,9 +314,47 @@ pub fn Link.pass_time(edit self, elapsed: Duration) {
 }
 
 fn reassess(edit protection: Protection, main: Route, spare: Route, channels: [Channel]) {
-  claim if protection.spare.is_better_than(protection.main) {
-    is_worth_switching(trace(main, channels), trace(spare, channels), channels)
-  }
-
   protection.observe(assess(main, channels), assess(spare, channels))
 }
+
+// The terms that the claims use.
+
+// Light gets through the spare, and there some channel can be read, or has its margin, that can't
+// or doesn't on the main route. With no channels, it's enough that the main route is cut.
+spec fn is_worth_switching(main: Trace, spare: Trace, channels: [Channel]) -> Bool {
+  on_spare = spare.received else return false
+  on_main = main.received
+    else return channels.is_empty() or on_spare.any(reception => reception.margin >= 0)
+
+  any i, channel in channels {
+    on_main[i].margin < 0 <= on_spare[i].margin
+      or on_main[i].margin < channel.required_margin <= on_spare[i].margin
+  }
+}
+
+// No two channels have the same name or the same color.
+spec fn are_distinct(channels: [Channel]) -> Bool {
+  every i in 0..channels.size {
+    every j in 0..i {
+      channels[i].name != channels[j].name and channels[i].color != channels[j].color
+    }
+  }
+}
+
+// Making the change to the settings before it gives exactly `after`.
+spec fn Latest.leads_to(self, after: Settings) -> Bool {
+  match @change {
+    :add(added) => after.channels == @before.channels + [added]
+      and after == Settings { ..@before, channels: after.channels }
+    :drop(dropped) => @before.channels.has(dropped)
+      and after.channels == @before.channels.filter(channel => channel.name != dropped.name)
+      and after == Settings { ..@before, channels: after.channels }
+    :work(:main, work) => after.main.is_after(work, @before.main)
+      and after == Settings { ..@before, main: after.main }
+    :work(:spare, work) => after.spare.is_after(work, @before.spare)
+      and after == Settings { ..@before, spare: after.spare }
+  }
+}
+
+// `undo` would set every span, amplifier and channel as it is in `link`.
+pub spec fn Link.undoes_to(self, link: Link) -> Bool { @latest?.before == link.settings() }
