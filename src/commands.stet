@@ -1,11 +1,10 @@
 // Carries out a request, and words its reply.
-import ./admission { Refusal, Shortfall }
+import ./admission { Refusal }
 import ./alarms { events_between, events_of_cut }
 import ./count
 import ./link { NothingToUndo }
-import ./protection { BeginRefusal }
 import ./protocol { Request, Verb }
-import ./reports
+import ./replies
 import ./state { State }
 
 // Returns the reply, without its last newline.
@@ -60,13 +59,13 @@ pub fn run(edit state: State, request: Request) -> Text {
 
   // `latest` names it, and so does the `undo` that takes it back.
   claim if request is :latest or (request is :undo and result.starts_with("ok")) {
-    result == listing(reports.latest(old state.link))
+    result == replies.listing(replies.latest(old state.link))
   }
 
   match request {
     :add(channel) => {
       state.change_link(link => link.add(channel)) catch refusal {
-        return "err {describe_refusal(refusal)}"
+        return "err {replies.describe_refusal(refusal)}"
       }
 
       "ok"
@@ -83,20 +82,20 @@ pub fn run(edit state: State, request: Request) -> Text {
       "ok"
     }
     :undo => {
-      reply = listing(reports.latest(state.link))
+      reply = replies.listing(replies.latest(state.link))
       state.change_link(link => link.undo()) catch e {
         return match e {
           NothingToUndo(_) => "err nothing-to-undo"
-          Refusal(refusal) => "err {describe_refusal(refusal)}"
+          Refusal(refusal) => "err {replies.describe_refusal(refusal)}"
         }
       }
 
       reply
     }
-    :latest => listing(reports.latest(state.link))
+    :latest => replies.listing(replies.latest(state.link))
     :begin(side) => {
       state.change_link(link => link.begin(side)) catch refusal {
-        return "err {describe_begin_refusal(refusal)}"
+        return "err {replies.describe_begin_refusal(refusal)}"
       }
 
       "ok"
@@ -105,37 +104,14 @@ pub fn run(edit state: State, request: Request) -> Text {
       state.change_link(link => link.end()) catch _ { return "err no-window" }
       "ok"
     }
-    :status => listing(reports.status(state.link))
-    :alarms => listing(reports.alarms(state.link))
-    :events(after) => listing(state.log_after(after).map(reports.log_line))
-    :report => listing(state.count.map(reports.report) else [])
-    :channels => listing(reports.channels(state.link))
-    :spans(side) => listing(reports.spans(state.link.route(side)))
-    :amps(side) => listing(reports.amps(state.link, side))
-    :receivers(side) => listing(reports.receivers(state.link, side))
-    :help => listing(Verb.all.map(verb => "{verb.usage}"))
+    :status => replies.listing(replies.status(state.link))
+    :alarms => replies.listing(replies.alarms(state.link))
+    :events(after) => replies.listing(state.log_after(after).map(replies.log_line))
+    :report => replies.listing(state.count.map(replies.report) else [])
+    :channels => replies.listing(replies.channels(state.link))
+    :spans(side) => replies.listing(replies.spans(state.link.route(side)))
+    :amps(side) => replies.listing(replies.amps(state.link, side))
+    :receivers(side) => replies.listing(replies.receivers(state.link, side))
+    :help => replies.listing(Verb.all.map(verb => "{verb.usage}"))
   }
-}
-
-fn describe_refusal(refusal: Refusal) -> Text {
-  match refusal {
-    :name_taken => "name-taken"
-    :color_taken(holder) => "color-taken channel={holder}"
-    :too_little_margin(Shortfall { channel, side, margin, required }) =>
-      "too-little-margin channel={channel} route={side} margin={margin} required={required}"
-  }
-}
-
-fn describe_begin_refusal(refusal: BeginRefusal) -> Text {
-  match refusal {
-    :window_open(side) => "window-open route={side}"
-    :route_in_use => "route-in-use"
-    :spare_has_fault => "spare-has-fault"
-  }
-}
-
-fn listing(lines: [Text]) -> Text {
-  var reply = "ok {lines.size}"
-  for line in lines { reply.add("\n{line}") }
-  reply
 }

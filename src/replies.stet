@@ -1,10 +1,12 @@
 // The lines that callers read. Each is a row of key=value pairs.
+import ./admission { Refusal, Shortfall }
 import ./alarms { Alarm, root_alarm }
 import ./channel { Channel }
 import ./count { Count }
 import ./health { Health }
 import ./link { Change, Link }
 import ./optics { Amp }
+import ./protection { BeginRefusal }
 import ./route { Route, Side }
 import ./state { LogEntry }
 import ./units { Db }
@@ -148,3 +150,26 @@ fn describe_amp(amp: Amp) -> Text {
 
 // There's no figure where there's no light.
 fn figure(value: Db?) -> Text { "{value else return "none"}" }
+
+pub fn describe_refusal(refusal: Refusal) -> Text {
+  match refusal {
+    :name_taken => "name-taken"
+    :color_taken(holder) => "color-taken channel={holder}"
+    :too_little_margin(Shortfall { channel, side, margin, required }) =>
+      "too-little-margin channel={channel} route={side} margin={margin} required={required}"
+  }
+}
+
+pub fn describe_begin_refusal(refusal: BeginRefusal) -> Text {
+  match refusal {
+    :window_open(side) => "window-open route={side}"
+    :route_in_use => "route-in-use"
+    :spare_has_fault => "spare-has-fault"
+  }
+}
+
+pub fn listing(lines: [Text]) -> Text {
+  var reply = "ok {lines.size}"
+  for line in lines { reply.add("\n{line}") }
+  reply
+}
