@@ -3,6 +3,7 @@ import ./commands
 import ./link { Link }
 import ./protection { WaitingPeriod }
 import ./protocol
+import ./replies
 import ./route { Km, Route }
 import ./state { State }
 
@@ -39,7 +40,8 @@ pub fn TestState.wait_until(edit self, uptime: Duration) {
 pub fn TestState.wait(edit self, time: Duration) { @wait_until(@inner.uptime + time) }
 
 pub fn TestState.ask(edit self, command: Str) -> List<Text> {
-  commands.run(edit @inner, protocol.parse(command)).split('\n').map(line => "{line}")
+  outcome = commands.run(edit @inner, protocol.parse(command))
+  replies.reply(@inner, outcome).split('\n').map(line => "{line}")
 }
 
 // The lines of a listing, after the one that counts them.

@@ -213,11 +213,12 @@ pub fn Link.drop(edit self, name: Str) fails NoSuchChannel {
   reassess(edit @protection, @main, @spare, @channels)
 }
 
-pub fn Link.undo(edit self) fails NothingToUndo | Refusal {
+// Returns the change that it took back.
+pub fn Link.undo(edit self) -> Change fails NothingToUndo | Refusal {
   claim if fails {
     identical(self, old self)
   } else {
-    (old self).undoes_to(self) and @latest is none
+    (old self).undoes_to(self) and (old @latest)?.change == result and @latest is none
   }
 
   // It's only refused for a returning channel that would take another's margin.
@@ -238,6 +239,7 @@ pub fn Link.undo(edit self) fails NothingToUndo | Refusal {
   @channels = latest.before.channels
   @latest = none
   reassess(edit @protection, @main, @spare, @channels)
+  latest.change
 }
 
 pub fn Link.begin(edit self, side: Side) fails BeginRefusal {

@@ -3,14 +3,12 @@ import ./channel { Channel, Color, LaunchPower, Name, Rate, RequiredMargin }
 import ./route { BendLoss, Gain, Side, Work }
 import ./units { Db }
 
-pub type Request =
-  | add(Channel)
-  | drop(Name)
-  | work(Side, Work)
-  | undo
+pub type Request = act(Action) | show(Listing)
+
+pub type Action = add(Channel) | drop(Name) | work(Side, Work) | undo | begin(Side) | end
+
+pub type Listing =
   | latest
-  | begin(Side)
-  | end
   | status
   | alarms
   | events(after: Int)
@@ -54,6 +52,11 @@ pub fn parse(line: [u8]) -> Request fails ParseError {
 }
 
 fn parse_arguments(verb: Verb, arguments: [Str]) -> Request? {
+  if parse_action(verb, arguments) is some(action) { return :act(action) }
+  :show(try parse_listing(verb, arguments))
+}
+
+fn parse_action(verb: Verb, arguments: [Str]) -> Action? {
   match (verb, arguments) {
     (:add, _) => :add(try parse_channel(arguments))
     (:drop, [name]) => :drop(try Name.of(name))
@@ -64,9 +67,15 @@ fn parse_arguments(verb: Verb, arguments: [Str]) -> Request? {
     (:gain, [side, amp, gain]) =>
       :work(try Side.from_name(side), :gain(try number(amp), try Gain.of(try Db.read(gain))))
     (:undo, []) => :undo
-    (:latest, []) => :latest
     (:begin, [side]) => :begin(try Side.from_name(side))
     (:end, []) => :end
+    else => none
+  }
+}
+
+fn parse_listing(verb: Verb, arguments: [Str]) -> Listing? {
+  match (verb, arguments) {
+    (:latest, []) => :latest
     (:status, []) => :status
     (:alarms, []) => :alarms
     (:events, []) => :events(0)

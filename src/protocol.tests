@@ -1,5 +1,5 @@
-expect parse("cut main 2") == :work(:main, :cut(2))
-expect parse("  SPLICE Spare\t1 ") == :work(:spare, :splice(1))
+expect parse("cut main 2") == :act(:work(:main, :cut(2)))
+expect parse("  SPLICE Spare\t1 ") == :act(:work(:spare, :splice(1)))
 
 expect parse(
   each("cut", "cut main", "cut north 1", "cut main -1", "cut main 1 2")
@@ -9,23 +9,33 @@ expect parse("cut main 99999999999999999999") fails :bad_arguments(:cut)
 expect parse(each("", "dig main 1")) fails :not_a_command
 expect parse([0xff]) fails :not_a_command
 
-expect parse("bend main 2 40") == :work(:main, :bend(2, 40))
+expect parse("bend main 2 40") == :act(:work(:main, :bend(2, 40)))
 
 expect parse("bend main 2 {each("-0.01", "40.01", "1.005", "nan", "1e400")}") fails :bad_arguments(
   :bend
 )
 
-expect parse("gain spare 1 17.25") == :work(:spare, :gain(1, 17.25))
+expect parse("gain spare 1 17.25") == :act(:work(:spare, :gain(1, 17.25)))
 expect parse("gain spare 1 {each("-1", "35.01")}") fails :bad_arguments(:gain)
 
-expect parse("BEGIN Spare") == :begin(:spare)
+expect parse("BEGIN Spare") == :act(:begin(:spare))
 expect parse(each("begin", "begin north")) fails :bad_arguments(:begin)
 
-expect parse("add Cards 7 400G")
-  == :add(Channel { name: "cards", color: 7, rate: :gigabits_400, required_margin: 3, power: 2 })
+expect parse("add Cards 7 400G") == :act(:add(Channel {
+  name: "cards",
+  color: 7,
+  rate: :gigabits_400,
+  required_margin: 3,
+  power: 2,
+}))
 
-expect parse("add b-2 48 100g 0 -1.5")
-  == :add(Channel { name: "b-2", color: 48, rate: :gigabits_100, required_margin: 0, power: -1.5 })
+expect parse("add b-2 48 100g 0 -1.5") == :act(:add(Channel {
+  name: "b-2",
+  color: 48,
+  rate: :gigabits_100,
+  required_margin: 0,
+  power: -1.5,
+}))
 
 expect parse("add {each("a=b", "é", "x".repeat(33))} 1 100g") fails :bad_arguments(:add)
 expect parse("add a {each("1", "0 100g", "49 100g", "1 300g")}") fails :bad_arguments(:add)
@@ -42,7 +52,7 @@ test "the ends of each range are accepted" {
 
 test "any channel can be asked for" (channel: Channel) {
   line = "add {channel.name} {channel.color} {channel.rate.label}"
-  expect parse("{line} {channel.required_margin} {channel.power}") == :add(channel)
+  expect parse("{line} {channel.required_margin} {channel.power}") == :act(:add(channel))
 }
 
 test "a word too many is refused" {

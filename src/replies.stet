@@ -1,17 +1,63 @@
-// The lines that callers read. Each is a row of key=value pairs.
+// Words the reply to a request. Each line of a listing is a row of key=value pairs.
 import ./admission { Refusal, Shortfall }
 import ./alarms { Alarm, root_alarm }
 import ./channel { Channel }
+import ./commands { Outcome, Reason }
 import ./count { Count }
 import ./health { Health }
 import ./link { Change, Link }
 import ./optics { Amp }
 import ./protection { BeginRefusal }
+import ./protocol { Listing, Verb }
 import ./route { Route, Side }
-import ./state { LogEntry }
+import ./state { LogEntry, State }
 import ./units { Db }
 
-pub fn status(link: Link) -> List<Text> {
+// Returns the reply, without its last newline.
+pub fn reply(state: State, outcome: Outcome) -> Text {
+  // A caller can tell what came of a request, and `undo` names a change just as `latest` does.
+  claim match outcome {
+    :done => result == "ok"
+    :refused(_) => result.starts_with("err ")
+    :undone(change) => result == ok_with(latest(change))
+    :asked_for(:latest) => result == ok_with(latest(state.link.latest?.change))
+    :asked_for(_) => result.starts_with("ok ")
+  }
+
+  match outcome {
+    :done => "ok"
+    :refused(reason) => "err {describe_reason(reason)}"
+    :undone(change) => ok_with(latest(change))
+    :asked_for(listing) => ok_with(lines_of(state, listing))
+  }
+}
+
+fn ok_with(lines: [Text]) -> Text {
+  claim result.starts_with("ok ")
+
+  var text = "ok {lines.size}"
+  for line in lines { text.add("\n{line}") }
+  text
+}
+
+fn lines_of(state: State, listing: Listing) -> List<Text> {
+  match listing {
+    :latest => latest(state.link.latest?.change)
+    :status => status(state.link)
+    :alarms => alarms(state.link)
+    :events(after) => state.log_after(after).map(log_line)
+    :report => state.count.map(report) else []
+    :channels => channels(state.link)
+    :spans(side) => spans(state.link.route(side))
+    :amps(side) => amps(state.link, side)
+    :receivers(side) => receivers(state.link, side)
+    :help => Verb.all.map(verb => "{verb.usage}")
+  }
+}
+
+fn latest(change: Change?) -> List<Text> { [describe_change(change else return [])] }
+
+fn status(link: Link) -> List<Text> {
   active = link.protection.active
   returns_in = link.protection.returns_in().map(seconds) else "none"
   traffic = describe_traffic(link.health(active))
@@ -28,11 +74,11 @@ pub fn status(link: Link) -> List<Text> {
   lines
 }
 
-pub fn alarms(link: Link) -> List<Text> {
+fn alarms(link: Link) -> List<Text> {
   Side.all.filter_map(side => describe_alarm(side, try root_alarm(link.health(side))))
 }
 
-pub fn log_line(entry: LogEntry) -> Text {
+fn log_line(entry: LogEntry) -> Text {
   what = match entry.event {
     :raised(side, alarm) => "raised {describe_alarm(side, alarm)}"
     :cleared(side, alarm) => "cleared {describe_alarm(side, alarm)}"
@@ -44,10 +90,7 @@ pub fn log_line(entry: LogEntry) -> Text {
   "number={entry.number} at={seconds(entry.at)} event={what}"
 }
 
-// The change that `undo` would take back, if there is one.
-pub fn latest(link: Link) -> List<Text> { [describe_change(link.latest?.change else return [])] }
-
-pub fn report(count: Count) -> List<Text> {
+fn report(count: Count) -> List<Text> {
   claim result[0].ends_with(" incomplete=yes") == count.is_incomplete
 
   warning = if count.is_incomplete { " incomplete=yes" } else { "" }
@@ -65,7 +108,7 @@ pub fn report(count: Count) -> List<Text> {
   lines
 }
 
-pub fn channels(link: Link) -> List<Text> {
+fn channels(link: Link) -> List<Text> {
   main = optics.trace(link.main, link.channels)
   spare = optics.trace(link.spare, link.channels)
   List.filled_by(link.channels.size, index => {
@@ -74,7 +117,7 @@ pub fn channels(link: Link) -> List<Text> {
   })
 }
 
-pub fn spans(route: Route) -> List<Text> {
+fn spans(route: Route) -> List<Text> {
   List.filled_by(route.spans.size, index => {
     span = route.spans[index]
     fiber = if span.is_cut { "cut" } else { "whole" }
@@ -82,7 +125,7 @@ pub fn spans(route: Route) -> List<Text> {
   })
 }
 
-pub fn amps(link: Link, side: Side) -> List<Text> {
+fn amps(link: Link, side: Side) -> List<Text> {
   route = link.route(side)
   traced = optics.trace(route, link.channels)
   List.filled_by(route.gains.size, index => {
@@ -90,7 +133,7 @@ pub fn amps(link: Link, side: Side) -> List<Text> {
   })
 }
 
-pub fn receivers(link: Link, side: Side) -> List<Text> {
+fn receivers(link: Link, side: Side) -> List<Text> {
   received = optics.trace(link.route(side), link.channels).received
   List.filled_by(link.channels.size, index => {
     reception = received.map(all => all[index])
@@ -151,7 +194,18 @@ fn describe_amp(amp: Amp) -> Text {
 // There's no figure where there's no light.
 fn figure(value: Db?) -> Text { "{value else return "none"}" }
 
-pub fn describe_refusal(refusal: Refusal) -> Text {
+fn describe_reason(reason: Reason) -> Text {
+  match reason {
+    :not_admitted(refusal) => describe_refusal(refusal)
+    :no_such_channel => "no-such-channel"
+    :not_on_route(part) => "no-such-{part.name}"
+    :nothing_to_undo => "nothing-to-undo"
+    :cannot_begin(refusal) => describe_begin_refusal(refusal)
+    :no_window => "no-window"
+  }
+}
+
+fn describe_refusal(refusal: Refusal) -> Text {
   match refusal {
     :name_taken => "name-taken"
     :color_taken(holder) => "color-taken channel={holder}"
@@ -160,16 +214,10 @@ pub fn describe_refusal(refusal: Refusal) -> Text {
   }
 }
 
-pub fn describe_begin_refusal(refusal: BeginRefusal) -> Text {
+fn describe_begin_refusal(refusal: BeginRefusal) -> Text {
   match refusal {
     :window_open(side) => "window-open route={side}"
     :route_in_use => "route-in-use"
     :spare_has_fault => "spare-has-fault"
   }
-}
-
-pub fn listing(lines: [Text]) -> Text {
-  var reply = "ok {lines.size}"
-  for line in lines { reply.add("\n{line}") }
-  reply
 }

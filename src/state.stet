@@ -104,11 +104,12 @@ fn State.pass_time(edit self, elapsed: Duration) {
   }
 }
 
-pub fn State.change_link<E>(edit self, change: fn(edit Link) fails E) fails E {
+pub fn State.change_link<R, E>(edit self, change: fn(edit Link) -> R fails E) -> R fails E {
   before = @link.protection
-  change(edit @link)
+  outcome = change(edit @link)
   count.follow(edit @count, before, @link)
   @log_change(before)
+  outcome
 }
 
 fn State.log_change(edit self, before: Protection) {

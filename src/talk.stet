@@ -5,6 +5,7 @@ import tasks
 import server/listener
 import ./commands
 import ./protocol { Request }
+import ./replies
 import ./state { Shared, State }
 
 const max_line_size = 256
@@ -62,7 +63,7 @@ fn refuse_unfinished_line(edit connection: listener.Connection) {
   connection.flush()
 }
 
-// Brings the link up to the present, and then carries out the request.
+// Brings the link up to the present, carries out the request, and returns the reply.
 pub fn answer(edit state: State, request: Request) -> Text {
   claim before State.catch_up(_, now) { last Clock.monotonic returned now }
   claim before commands.run(_, _) { State.catch_up returned _ }
@@ -73,10 +74,17 @@ pub fn answer(edit state: State, request: Request) -> Text {
   }
 
   claim commands.run.calls.size == 1
-  claim commands.run(request: request) returned result
+  claim before replies.reply(shown, outcome) {
+    any commands.run(left, asked) returned found {
+      asked == request and found == outcome and identical(left, shown)
+    }
+  }
+
+  claim replies.reply returned result
 
   state.catch_up(Clock.monotonic())
-  commands.run(edit state, request)
+  outcome = commands.run(edit state, request)
+  replies.reply(state, outcome)
 }
 
 // The listener calls this whenever a connection ends, unless handle_connection returned normally.
