@@ -35,19 +35,23 @@ pub type Count {
   }
 
 // Takes in the link as a command or a return has left it. A new window starts a new count.
-pub fn follow(edit latest: Count?, before: Protection, link: Link) {
-  claim follows_change(latest, old latest, before, link)
+pub fn follow(edit current: Count?, protection_before: Protection, link: Link) {
+  claim follows_change(current, old current, protection_before, link)
 
-  if before.window is none and link.protection.window is some(side) { latest = Count { side } }
-  if edit latest is some(count) { count.observe(link, link.protection.active != before.active) }
+  if protection_before.window is none and link.protection.window is some(side) {
+    current = Count { side }
+  }
+
+  has_switched = link.protection.active != protection_before.active
+  if edit current is some(count) { count.observe(link, has_switched) }
 }
 
 fn Count.observe(edit self, link: Link, has_switched: Bool) {
   if @stage is :finished { return }
 
   if has_switched { @switches += 1 }
-  had_room = @costs.edit_value(costs => note_margins(edit costs, link))
-  if not had_room { @is_incomplete = true }
+  has_left_out = @costs.edit_value(costs => add_or_update_lines(edit costs, link))
+  if has_left_out { @is_incomplete = true }
   if link.protection.window is none {
     @stage = if link.protection.active is :main { :finished } else { :returning }
   }
@@ -75,25 +79,26 @@ pub fn Count.pass_time(edit self, link: Link, elapsed: Duration) {
   }
 }
 
-// Returns false if there was no room for some channel's line.
-fn note_margins(edit costs: Costs, link: Link) -> Bool {
+// Gives each channel a line if it has none, and takes its margin into that line's `worst`. Returns
+// true if it had to leave a channel out.
+fn add_or_update_lines(edit costs: Costs, link: Link) -> Bool {
   claim has_lines(costs, link)
-  claim result == not leaves_out(costs, link)
+  claim result == leaves_out(costs, link)
   claim have_gained(costs, old costs, link, 0s)
 
   margins = link.traffic_margins()
-  var had_room = true
+  var has_left_out = false
   for index, channel in link.channels {
     if edit costs.get(channel.name) is some(cost) {
       cost.worst = lower(cost.worst, margins[index])
     } else if costs.size < max_names {
       costs[channel.name] = Cost { worst: margins[index] }
     } else {
-      had_room = false
+      has_left_out = true
     }
   }
 
-  had_room
+  has_left_out
 }
 
 fn add_harm(edit costs: Costs, link: Link, elapsed: Duration) {
@@ -111,9 +116,6 @@ fn add_harm(edit costs: Costs, link: Link, elapsed: Duration) {
       }
     }
 
-    prove is_lost(link, channel.name) == (if margins[index] is some(margin) { margin < 0 })
-    prove is_degraded(link, channel.name)
-      == (margins[index] is some(margin) and 0 <= margin < channel.required_margin)
     edit cost = costs.get(channel.name) else continue  // It came after the first `max_names`.
     match margins[index] {
       some(margin) if margin >= channel.required_margin => {}
@@ -149,19 +151,17 @@ spec fn is_degraded(link: Link, name: Name) -> Bool {
 
 // The line is kept, and has gained `time` under the harm that `link` does to its channel, if any.
 // A new line starts from nothing.
-spec fn has_gained(now: Cost?, then: Cost?, link: Link, name: Name, time: Duration) -> Bool {
-  match (now, then) {
-    (some(cost), some(earlier)) => cost.lost
-        == (if is_lost(link, name) { earlier.lost + time } else { earlier.lost })
-      and cost.degraded
-        == (if is_degraded(link, name) { earlier.degraded + time } else { earlier.degraded })
-    (some(cost), none) => cost.lost == 0s and cost.degraded == 0s
-    (none, _) => then is none
-  }
+spec fn has_gained(after: Cost?, before: Cost?, link: Link, name: Name, time: Duration) -> Bool {
+  cost = after else return before is none
+  Cost { lost, degraded, .. } = before else return cost.lost == 0s and cost.degraded == 0s
+  cost.lost == (if is_lost(link, name) { lost + time } else { lost })
+    and cost.degraded == (if is_degraded(link, name) { degraded + time } else { degraded })
 }
 
-spec fn have_gained(now: Costs, then: Costs, link: Link, time: Duration) -> Bool {
-  every name: Name { has_gained(now.get(name), then.get(name), link, name, time) }
+spec fn have_gained(after: Costs, before: Costs, link: Link, time: Duration) -> Bool {
+  every name: Name {
+    has_gained(after.get(name), before.get(name), link, name, time)
+  }
 }
 
 // This is the count `before`, once `time` has passed on `link`.
@@ -174,22 +174,27 @@ pub spec fn Count.is_after(self, time: Duration, link: Link, before: Count) -> B
 // A new window starts a count from nothing. No other change alters a total or a finished count, and
 // a count finishes exactly when its window has ended and traffic is on the main route. It's
 // incomplete from the first change that leaves a channel without a line.
-pub spec fn follows_change(now: Count?, then: Count?, before: Protection, link: Link) -> Bool {
-  after = link.protection
-  switches = if after.active != before.active { 1 } else { 0 }
-  if before.window is none and after.window is some(side) {
-    now is some(count)
+pub spec fn follows_change(
+  after: Count?,
+  before: Count?,
+  protection_before: Protection,
+  link: Link,
+) -> Bool {
+  protection = link.protection
+  switches = if protection.active != protection_before.active { 1 } else { 0 }
+  if protection_before.window is none and protection.window is some(side) {
+    after is some(count)
       and count.is_after(0s, link, Count { side })
       and count.switches == switches
       and count.is_incomplete == leaves_out(count.costs.value, link)
-  } else if then is some(earlier) and earlier.stage is not :finished {
-    now is some(count)
-      and count.is_after(0s, link, earlier)
-      and count.switches == earlier.switches + switches
-      and count.is_incomplete == (earlier.is_incomplete or leaves_out(count.costs.value, link))
-      and (count.stage is :finished) == (after.window is none and after.active is :main)
+  } else if before is some(count_before) and count_before.stage is not :finished {
+    after is some(count)
+      and count.is_after(0s, link, count_before)
+      and count.switches == count_before.switches + switches
+      and count.is_incomplete == (count_before.is_incomplete or leaves_out(count.costs.value, link))
+      and (count.stage is :finished) == (protection.window is none and protection.active is :main)
   } else {
-    identical(now, then)
+    identical(after, before)
   }
 }
 
@@ -207,6 +212,8 @@ spec fn leaves_out(costs: Costs, link: Link) -> Bool {
   any channel in link.channels { not costs.has(channel.name) }
 }
 
+// This spells out the 1,000 that README.md promises. If it used `max_names`, lowering that would
+// weaken the claims along with the code, and they'd still be proved.
 spec fn has_lines(costs: Costs, link: Link) -> Bool {
   costs.size >= 1000 or every channel in link.channels { costs.has(channel.name) }
 }

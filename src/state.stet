@@ -27,7 +27,7 @@ pub type State {
   pub readonly logged: ProofOnly<List<Event>> = proof_only([]),
 }
   claim @uptime >= 0s
-  claim if @count is some(latest) { latest.is_in_step(@link) }
+  claim if @count is some(count) { count.is_in_step(@link) }
   claim @last_number == @logged.size
 
 fn State.visit_tables(edit self, edit visitor: Visitor) { @log.visit(edit visitor) }
@@ -64,12 +64,12 @@ pub fn State.catch_up(edit self, now: MonotonicTime) {
 
   // A running count gains exactly that time, or only the rest of the wait, which finishes it.
   claim if (old @link).traffic_margins() returns _ {
-    if old @count is some(earlier) and earlier.stage is not :finished {
-      @count is some(latest)
-        and latest.is_after(if is_due { before.wait_left } else { elapsed }, old @link, earlier)
-        and latest.stage == (if is_due { :finished } else { earlier.stage })
-        and latest.switches == earlier.switches + (if is_due { 1 } else { 0 })
-        and latest.is_incomplete == earlier.is_incomplete
+    if old @count is some(count_before) and count_before.stage is not :finished {
+      @count is some(count)
+        and count.is_after(if is_due { before.wait_left } else { elapsed }, old @link, count_before)
+        and count.stage == (if is_due { :finished } else { count_before.stage })
+        and count.switches == count_before.switches + (if is_due { 1 } else { 0 })
+        and count.is_incomplete == count_before.is_incomplete
     }
   }
 
@@ -88,13 +88,13 @@ fn State.pass_time(edit self, elapsed: Duration) {
   require elapsed >= 0s
 
   claim if (old @link).traffic_margins() returns _ {
-    if old @count is some(earlier) and earlier.stage is not :finished {
-      @count is some(latest) and latest.is_after(elapsed, old @link, earlier)
+    if old @count is some(count_before) and count_before.stage is not :finished {
+      @count is some(count) and count.is_after(elapsed, old @link, count_before)
     }
   }
 
   @uptime += elapsed
-  if edit @count is some(latest) { latest.pass_time(@link, elapsed) }
+  if edit @count is some(count) { count.pass_time(@link, elapsed) }
 
   before = @link.protection
   @link.pass_time(elapsed)
