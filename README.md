@@ -1,30 +1,30 @@
 # Amplified Fiber Link
 
-A TCP server that plays a main and a spare optical route between two data centers, for rehearsing maintenance. You add channels, adjust gains, and bend or cut fibers. It works out power and noise along both routes, moves traffic when quality fails, and reports margins and alarms.
+This program lets a network team rehearse maintenance on the fiber between two data centers, and see what the work would cost their traffic. It's a TCP server that plays a main and a spare optical route. Each route is a chain of fiber spans and amplifiers, and both carry the same channels, each on its own color of light.
+
+You add channels, take a route out of service, and then cut, bend or adjust it. The server works out the power and noise along both routes, raises alarms, and moves traffic when quality fails. A channel's quality is its margin, which is how many dB its signal has to spare before it's lost.
+
+## Rehearsing a maintenance job
+Build the server and start it. `--wait` is how long the main route must go without a fault before traffic returns to it.
 
     stet build
     tmp/main --listen 127.0.0.1:7400 --wait 10s
 
-`--wait` is the waiting period before traffic returns to the main route (5m by default). `--main 80,70,85,75` and `--spare 90,85,95,80,90` give the spans in km, and those are the defaults. A route has up to 32 spans of up to 150 km.
+In another terminal, connect with a line client, such as `nc 127.0.0.1 7400`, and type what follows each `>`. First add two channels, and look at their margins on each route.
 
-All callers share one link, and it's kept in memory, so a restart begins a new rehearsal. There's no sign-in: anyone who can reach the address can change anything.
-
-## A rehearsal
-Connect with a line client, such as `nc 127.0.0.1 7400`, and type what follows each `>`.
-
-    > add cards 24 400g 3.5
+    > add cards 24 400g
     ok
-    > add backup 25 100g 0 13
+    > add backup 1 100g
     ok
-    > add mirror 26 100g 0 13
-    ok
-    > add video 27 100g 0 13
-    err too-little-margin channel=cards route=spare margin=3.28 required=3.50
     > channels
-    ok 3
-    channel=cards color=24 rate=400g required=3.50 main=6.36 spare=3.84
-    channel=backup color=25 rate=100g required=0.00 main=2.98 spare=2.02
-    channel=mirror color=26 rate=100g required=0.00 main=3.00 spare=2.05
+    ok 2
+    channel=cards color=24 rate=400g required=3.00 main=6.36 spare=3.84
+    channel=backup color=1 rate=100g required=3.00 main=18.59 spare=16.21
+
+Open a maintenance window on the main route, which moves traffic to the spare. Then do the work, which here is to cut the second span. That raises one alarm, and shuts down the amplifier that feeds the cut.
+
+    > begin main
+    ok
     > cut main 2
     ok
     > alarms
@@ -32,15 +32,43 @@ Connect with a line client, such as `nc 127.0.0.1 7400`, and type what follows e
     route=main alarm=fiber-cut span=2
     > amps main
     ok 5
-    amp=1 set=10.00 state=on gain=10.00 in=6.18 out=16.18
+    amp=1 set=10.00 state=on gain=10.00 in=-4.99 out=5.01
     amp=2 set=17.00 state=shut-down
     amp=3 set=15.00 state=dark
     amp=4 set=18.00 state=dark
     amp=5 set=16.00 state=dark
-    > splice main 2
+
+Now suppose that someone bends the spare by mistake, while it carries the traffic.
+
+    > bend spare 1 10
     ok
 
-Now `status` shows `active=spare` and counts down. Ten seconds later it shows `active=main`, and `events` has the whole story.
+Wait 4 seconds. Then take back the mistake, mend the cut and close the window.
+
+    > undo
+    ok 1
+    change=bend route=spare span=1 bend=10.00
+    > splice main 2
+    ok
+    > end
+    ok
+
+Wait 10 seconds for traffic to return to the main route, and ask what the job cost.
+
+    > report
+    ok 3
+    route=main state=finished length=14.000 switches=2
+    channel=cards lost=4.000 degraded=0.000 worst=-5.36
+    channel=backup lost=0.000 degraded=0.000 worst=7.29
+
+The cut cost nothing, but the bend took cards down for as long as it lasted.
+
+Two of these figures depend on your timing, so yours will differ. `length` is the time from `begin` to `end`, plus the 10 seconds of waiting. For cards, `lost` is the time from `bend` to `undo`. Everything else will be as shown, except that a report within 10 seconds of `end` has `state=returning`, `switches=1` and the `length` so far.
+
+## Running the server
+`--wait` is 5m by default. `--main 80,70,85,75` and `--spare 90,85,95,80,90` give the spans in km, and those are the defaults. A route has up to 32 spans of up to 150 km.
+
+All callers share one link, and it's kept in memory, so a restart begins a new rehearsal. There's no sign-in: anyone who can reach the address can change anything.
 
 ## Commands
 A command is one line, in either case. The reply is `ok`, or `ok N` followed by N lines, or `err` and a reason. A refused command changes nothing. ROUTE is `main` or `spare`. Figures are in dB, or dBm for a power, with up to two decimals.
@@ -63,7 +91,7 @@ A command is one line, in either case. The reply is `ok`, or `ok N` followed by 
 | `spans ROUTE`, `amps ROUTE`, `receivers ROUTE` | The fibers, the amplifiers, and each channel's power and signal-to-noise ratio at the far end |
 | `help` | Lists the commands |
 
-The reasons are `usage`, `no-such-span`, `no-such-amp`, `no-such-channel`, `name-taken`, `color-taken`, `too-little-margin`, `nothing-to-undo`, `window-open`, `route-in-use`, `spare-has-fault` and `no-window`. After `unknown-command`, `line-too-long` (over 256 bytes), `incomplete-line` or `server-full`, the connection closes.
+The reasons are `usage`, `no-such-span`, `no-such-amp`, `no-such-channel`, `name-taken`, `color-taken`, `too-little-margin`, `nothing-to-undo`, `window-open`, `route-in-use`, `spare-has-fault` and `no-window`. A `usage` reply gives the command's form and ranges. After `unknown-command`, `line-too-long` (over 256 bytes), `incomplete-line` or `server-full`, the connection closes.
 
 **A script goes on after a refusal,** unless it's one of those four. So if `begin main` is refused, a `cut main 2` that was sent with it still cuts the route that carries the traffic. Wait for each reply where the next command depends on it.
 
@@ -100,15 +128,7 @@ Alarms and traffic follow as they do after any other change, so traffic that a s
 
 `end` is refused with `no-window` if none is open. After a window on the main route, the whole wait starts at `end`. After one on the spare, traffic moves at once if the spare is better.
 
-`report` answers `ok 0` before the first window, and otherwise gives the latest one's count. Here the spare was bent by mistake during work on the main route:
-
-    > report
-    ok 3
-    route=main state=open length=8.000 switches=1
-    channel=cards lost=4.000 degraded=2.000 worst=-5.36
-    channel=backup lost=0.000 degraded=0.000 worst=7.29
-
-A count starts once `begin` has moved any traffic. It's `open` until `end`, `returning` until traffic is on the main route, and then `finished`, after which it doesn't change. `switches` includes the one at `begin`, and the return.
+`report` answers `ok 0` before the first window, and otherwise gives the count of what the latest one cost. A count starts once `begin` has moved any traffic. It's `open` until `end`, `returning` until traffic is on the main route, and then `finished`, after which it doesn't change. `switches` includes the one at `begin`, and the return.
 
 Each channel is judged on whichever route carries the traffic. `lost` is its time with no light or a margin below 0, and `degraded` is the rest of its time below its required margin. `worst` is its lowest margin, or `none` if it ever had no light. Times are summed exactly, and shown in seconds, rounded up to a millisecond.
 
@@ -128,18 +148,18 @@ The figures are typical ones, and aren't calibrated to any real equipment.
 
 **A rehearsal can show a longer outage than you'd really have.** Once traffic is on the spare, it stays there until the main route has gone the whole waiting period without a fault, even if the spare fails. If the main route is only degraded, that wait doesn't even begin. Many real protection switches would go back at once.
 
-## What's proved, and what's tested
-The rules below are proved of the link inside the server. These parts are only tested:
-- The power and noise figures, and the rule that channels together never get more than an amplifier has. The proofs take the computed margins as given.
-- Reading a command, handing it to the link, and wording the reply. So "accepted" and "refused" below are the link's decisions, and it's only tested that a caller gets them.
-- What `status`, `report` and the other listings show.
-- When a connection closes, and the reply to an unfinished line. That such a line is never carried out is proved.
+## What's proved
+`stet prove` shows that the rules in this section hold for every input. They're rules of the link inside the server, so "accepted" and "refused" mean the link's decisions, and the computed margins are taken as given. The next section has all that's only tested.
 
-The proofs don't rule out a panic, which would end one connection and leave the link as it was. That the clock never goes back is checked on every command.
+The proofs don't rule out a panic, which would end one connection and leave the link as it was.
+
+**Any command**
+- A refused command, or one that only shows something, leaves the link as it was.
+- A line without its newline is never carried out.
 
 **Adding**
 - A channel is accepted exactly when its name and color are free and every channel would have its margin on both routes, with any cuts spliced.
-- A refusal changes nothing. It gives the first reason that applies, in the order name, color, main route, spare. On a route, it names the oldest channel that would fall short.
+- A refusal gives the first reason that applies, in the order name, color, main route, spare. On a route, it names the oldest channel that would fall short.
 
 **Other changes**
 - A cut, splice, bend, gain or drop is accepted exactly when what it names exists, and changes no other setting or channel.
@@ -147,10 +167,9 @@ The proofs don't rule out a panic, which would end one connection and leave the 
 **Undo**
 - An accepted `undo` sets every span, amplifier and channel exactly as it was before the latest accepted change, with the channels in their order.
 - The link remembers that change as it was accepted, and a drop with all of the channel's figures. It's the only difference between the link and what `undo` would put back.
-- `latest` and an accepted `undo` give the same reply, and `latest` changes nothing. That the reply's line words the remembered change rightly is only tested.
+- `latest` and an accepted `undo` give the same reply.
 - There's nothing to undo on a new link, or after an accepted `undo`, `begin` or `end`. Time, refusals and commands that only show something don't affect what there is to undo.
 - `undo` is refused exactly when there's nothing to undo, or when a returning channel would take another from having its margin to not having it, with any cuts spliced. This doesn't protect a channel that's already below its margin, which `undo` can leave lost.
-- A refusal changes nothing. Which reason and channel it gives is only tested.
 
 **Shutdown**
 - An amplifier is shut down exactly when the span that it feeds is cut. It's on exactly when neither that span nor an earlier one is cut.
@@ -169,30 +188,40 @@ The proofs don't rule out a panic, which would end one connection and leave the 
 **Waiting**
 - Traffic returns exactly when the main route has been free of faults and windows for the whole waiting period.
 - A running wait goes down by exactly the time that passes. No command shortens it, and any fault or window on the main route starts it again.
-- Handing `--wait` to the link, and reading the clock when the server starts, are only tested.
 
 **Windows**
 - A route with an open window never carries traffic.
 - `begin` only moves traffic to a route that gives every channel its margin.
-- `begin` and `end` are refused exactly for the reasons under "Maintenance windows", and then change nothing.
+- `begin` and `end` are refused exactly for the reasons under "Maintenance windows".
 
 **The log**
 - It's handed each alarm that's raised or cleared, each beginning and end of a window, and each switch, once, and nothing else. A window's beginning or end comes before the switch that it causes.
 - Entries are numbered from 1. Each has the time of its command, or for a return, the time that it was due.
-- Storing the entries, and keeping the last 1,000, is only tested.
 
 **The report**
 - Each window starts a count from nothing. Until it finishes, every channel has a line, unless 1,000 names already do.
-- A count is marked incomplete exactly when some channel has gone without a line during it. That the mark reaches the caller is only tested.
+- A count is marked incomplete exactly when some channel has gone without a line during it.
 - A line gains exactly the time that its channel spends lost or degraded on the route that carries the traffic. No line is removed, and no total is lowered.
 - The count's length and its number of switches are exact, and no channel's harm adds up to more than that length.
 - The count finishes at the moment when the window has ended and traffic is on the main route, and then stays as it is.
-- `worst`, the order of the lines, and that there are no extra lines, are only tested.
 
-### The tests
-- src/optics.tests compares the figures with budgets worked by hand.
-- src/commands.tests runs random rehearsals against a separate model. After every step it compares the reply, and all of `latest`, `status`, `alarms`, `events`, `report`, `channels`, `amps` and `receivers`. It also compares the figures over the whole range of every setting, and reports that are close to their limit.
-- src/windows.tests runs whole maintenance jobs, and checks their reports to the millisecond.
+## What's only tested
+These parts aren't proved. Tests try them on chosen and random cases.
+- **The light.** Tests check the power and noise figures, and that channels together never get more power than an amplifier has.
+- **Commands and replies.** Tests check that a command is read rightly and handed to the link, and that the caller gets the link's decision in the right words.
+- **Listings.** Tests check what `status`, `report` and the other listings show.
+- **Undo.** Tests check the line that names a change, and which reason and channel a refused `undo` gives.
+- **Waiting.** Tests check that `--wait` reaches the link, and that the clock is read when the server starts.
+- **The log.** Tests check that its entries are stored, and that the last 1,000 are kept.
+- **The report.** Tests check `worst`, the order of the lines, that there are no extra lines, and that `incomplete=yes` reaches the caller.
+- **Connections.** Tests check when a connection closes, and the reply to an unfinished line.
+
+It isn't proved that the clock never goes back, either. The server checks that on every command.
+
+`stet test --scripts` runs all the tests. These are the main ones:
+- src/optics.tests compares the figures with budgets worked by hand, and with a separate model over the whole range of every setting.
+- src/commands.tests runs random rehearsals against a separate model. After every step it compares the reply, and all of `latest`, `status`, `alarms`, `events`, `report`, `channels`, `amps` and `receivers`. It also compares reports that are close to their limit.
+- src/windows.tests runs whole maintenance jobs, including the one above, and checks their reports to the millisecond.
 - src/undo.tests takes back slips, and checks what that does to the wait, the log and the report.
-- src/main.tests runs the server on a simulated network and clock, with clients that act at once, fall silent or leave.
+- src/main.tests, src/switching.tests, src/alarms.tests and src/talk.tests run the server on a simulated network and clock, with clients that act at once, fall silent or leave.
 - test/run.stet runs the built server at its largest sizes, and sends it a script that's cut short at each byte.

@@ -12,6 +12,36 @@ fn state_with_full_report() -> TestState {
   state
 }
 
+test "the job in README.md runs as it's shown" {
+  var state = new_state()
+  state.order([cards, backup])
+  expect state.listing("channels") == [
+    "channel=cards color=24 rate=400g required=3.00 main=6.36 spare=3.84",
+    "channel=backup color=1 rate=100g required=3.00 main=18.59 spare=16.21",
+  ]
+
+  state.order(["begin main", "cut main 2"])
+  expect state.listing("alarms") == ["route=main alarm=fiber-cut span=2"]
+  expect state.listing("amps main") == [
+    "amp=1 set=10.00 state=on gain=10.00 in=-4.99 out=5.01",
+    "amp=2 set=17.00 state=shut-down",
+    "amp=3 set=15.00 state=dark",
+    "amp=4 set=18.00 state=dark",
+    "amp=5 set=16.00 state=dark",
+  ]
+
+  state.order(["bend spare 1 10"])
+  state.wait(4s)
+  state.undo("bend route=spare span=1 bend=10.00")
+  state.order(["splice main 2", "end"])
+  state.wait(10s)
+  expect state.listing("report") == [
+    "route=main state=finished length=14.000 switches=2",
+    "channel=cards lost=4.000 degraded=0.000 worst=-5.36",
+    "channel=backup lost=0.000 degraded=0.000 worst=7.29",
+  ]
+}
+
 test "a clean job costs nothing, and its finished report stays as it is" {
   var state = new_state()
   state.order([cards])
